@@ -1,0 +1,15 @@
+// The stored data. Each part keeps its tables private, and has its own rules about them.
+import server/saved_state { Tx }
+import server/store
+import ./teams { Teams }
+
+pub type State { pub teams: Teams = Teams.new() }
+pub State is store.Tables
+
+pub const database = saved_state.Database<State>.new()
+
+pub State is saved_state.Stored {
+  keeps_members = true
+
+  fn rules(_before: State, _after: State, edit _tx: Tx) {}
+}
