@@ -1,0 +1,72 @@
+// A group of signals, and what it takes to break its rule on one cycle.
+//
+// A cycle is a row of the characters 0 and 1, and a signal is a position in that row.
+
+pub type Rule = one_hot | mutex
+
+pub data Group { name: Text, rule: Rule, signals: List<Size> }
+
+// How one cycle breaks a group's rule.
+pub type Fault = none_high | both_high(Size, Size)
+
+pub spec fn is_high(row: [u8], signal: Size) -> Bool { row.get(signal) == some('1') }
+
+// The rule itself, in the spec's words.
+pub spec fn obeys(group: Group, row: [u8]) -> Bool {
+  high = group.signals.count(signal => is_high(row, signal))
+  if group.rule is :one_hot { high == 1 } else { high <= 1 }
+}
+
+// Whether an engineer who looks at this row will see what the fault says.
+pub spec fn shows(group: Group, row: [u8], fault: Fault) -> Bool {
+  match fault {
+    :none_high => group.rule is :one_hot
+      and every signal in group.signals { not is_high(row, signal) }
+    :both_high(a, b) => a != b
+      and group.signals.has(a)
+      and group.signals.has(b)
+      and is_high(row, a)
+      and is_high(row, b)
+  }
+}
+
+pub spec fn has_no_repeats(signals: [Size]) -> Bool {
+  every j in 0..signals.size {
+    every i in 0..j { signals[i] != signals[j] }
+  }
+}
+
+// Returns none if the row obeys the rule. Where several signals are high, the fault names the two
+// that the group lists first.
+pub fn Group.fault_in(self, row: [u8]) -> Fault? {
+  claim (result is none) == obeys(self, row)
+  claim if result is some(fault) and has_no_repeats(@signals) { shows(self, row, fault) }
+
+  var first_high: Size? = none
+  for at, signal in @signals {
+    invariant @signals[..at].count(each => is_high(row, each))
+      == if first_high is none { 0 } else { 1 }
+    invariant if first_high is some(first) { @signals[..at].has(first) and is_high(row, first) }
+
+    if row[signal] != '1' { continue }
+    if first_high is some(first) { return :both_high(first, signal) }
+    first_high = signal
+  }
+
+  if first_high is none and @rule is :one_hot { :none_high } else { none }
+}
+
+// The signals to look at to see the fault.
+pub fn Group.witness_signals(self, fault: Fault) -> List<Size> {
+  claim if fault is :both_high(a, b) { result == [a, b] } else { result == @signals }
+  claim result.size == @witness_size(fault)
+
+  match fault {
+    :none_high => @signals
+    :both_high(a, b) => [a, b]
+  }
+}
+
+pub fn Group.witness_size(self, fault: Fault) -> Size {
+  if fault is :none_high { @signals.size } else { 2 }
+}
