@@ -1,0 +1,20 @@
+fn mutex(name: Name, signals: SignalNames) -> NamedGroup {
+  NamedGroup { name, rule: :mutex, signals }
+}
+
+test "groups refer to signals by position, and may share them" {
+  layout = Layout(["a", "b", "c"], [mutex("x", ["c", "a"]), mutex("y", ["a", "b"])])
+  expect layout.groups.map(each => each.signals) == [[2, 0], [0, 1]]
+}
+
+test "a name that's repeated or unknown is refused" {
+  expect Layout(["a", "a"], [mutex("x", ["a"])]) fails :repeated_signal(1)
+  expect Layout(["a"], [mutex("x", ["a"]), mutex("x", ["a"])]) fails :repeated_group(1)
+  expect Layout(["a"], [mutex("x", ["a", "A"])]) fails :unknown_member(0, 1)
+  expect Layout(["a", "b"], [mutex("x", ["a", "b", "a"])]) fails :repeated_member(0, 2)
+}
+
+test "a signal's name may be a path into a design, but has no spaces" {
+  expect SignalName.of("top.cpu.state[3]") is not none
+  expect SignalName.of(each("", "a b", "a\n")) is none
+}
