@@ -11,5 +11,8 @@ pub const database = saved_state.Database<State>.new()
 pub State is saved_state.Stored {
   keeps_members = true
 
-  fn rules(_before: State, _after: State, edit _tx: Tx) {}
+  fn rules(before: State, after: State, edit tx: Tx) {
+    State { teams } = after  // A new part won't compile until it's listed here.
+    teams.check_rules(before.teams, edit tx)
+  }
 }
