@@ -10,12 +10,14 @@ import server/http
 import server/members
 import server/saved_state
 import ./routes/accounts
+import ./routes/rigs
 import ./routes/teams
 import ./state { database }
 
 fn add_routes(edit router: http.Router<Text>) {
   accounts.add_routes(edit router)
   teams.add_routes(edit router)
+  rigs.add_routes(edit router)
   router.health("/healthz", () => true)
 }
 

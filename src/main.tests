@@ -3,7 +3,7 @@ import json
 import tasks
 import server/access_test { Customer }
 import server/request_search
-import server/scenarios { TestClient, anonymous, as_user, kill, start }
+import server/scenarios { TestClient, anonymous, as_user, kill, start, wait }
 
 with scenarios
 
@@ -29,6 +29,12 @@ fn Bench.add_engineer(self, name: Str) -> (TestClient, Text) {
   client = sign_up(name)
   id = @engineer.post("{@path}/engineers", named(name)).text_at("id")
   (client, "{@path}/engineers/{id}")
+}
+
+// Returns the new rig, and the path that revokes its key.
+fn Bench.add_rig(self, name: Str) -> (TestClient, Text) {
+  reply = @engineer.post("{@path}/rigs", named(name))
+  (as_user(name).with_login(reply, token_at: "key"), "{@path}/rigs/{reply.text_at("id")}")
 }
 
 // ## Teams
@@ -70,6 +76,31 @@ test "an engineer can create 100 teams, however often the server restarts" {
     kill()
     start([])
     expect ann.post("/teams", `{"name":"cpu"}`).text_at("error") == "too_many_teams"
+  })
+}
+
+// ## Rigs
+
+test "a rig's key is shown once, isn't an engineer's, and can be revoked" {
+  with_server(() => {
+    bench = set_up_bench("ann")
+    (rig, key) = bench.add_rig("bench 3")
+    listed = bench.engineer.get("{bench.path}/rigs")
+    expect listed.text_at("rigs.0.name") == "bench 3" and not listed.contains("rig_")
+    expect rig.post("{bench.path}/rigs", named("another")).status() == 401
+
+    expect bench.engineer.delete(key).status() == 204
+    expect bench.engineer.get("{bench.path}/rigs").int_at("rigs.size") == 0
+  })
+}
+
+test "an old session needs the password to create a key" {
+  with_server(() => {
+    bench = set_up_bench("ann")
+    wait(11m)
+    expect bench.engineer.post("{bench.path}/rigs", named("a")).status() == 403
+    with_password = `{"name":"a","password":"ann password"}`
+    expect bench.engineer.post("{bench.path}/rigs", with_password).status() == 201
   })
 }
 
