@@ -1,7 +1,9 @@
 // Who is asking. The functions that reach a team's rows take one of these checks, which only this
 // module can make, and use its team as the first part of each key.
 import error
+import server/api_keys
 import server/http { SignedIn }
+import server/members { Members }
 import ./teams { Teams }
 
 // An engineer who is in `team` now. They may do anything there.
@@ -14,4 +16,15 @@ pub fn engineer(all: Teams, caller: SignedIn<Text>, team: Str) -> Engineer {
 
   if not all.has_engineer(team, caller.id) { fail error.not_found() }
   Engineer { team }
+}
+
+// A rig whose key hasn't been revoked. It may upload traces for `team`, and follow their checks.
+pub check Rig { pub readonly team: Text, pub readonly id: Text, pub readonly name: Text }
+
+pub fn rig(all: Members, caller: SignedIn<Text>) -> Rig {
+  team = api_keys.team_of(all, caller) else fail error.new(401, code: "bad_key")
+  key = api_keys.list(all, :team(team)).first_where(each => caller.id == "key:{each.id}")
+    else panic("a team's key is in its list")
+
+  Rig { team, id: key.id, name: key.label }
 }

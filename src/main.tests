@@ -37,6 +37,22 @@ fn Bench.add_rig(self, name: Str) -> (TestClient, Text) {
   (as_user(name).with_login(reply, token_at: "key"), "{@path}/rigs/{reply.text_at("id")}")
 }
 
+const groups = `
+  [{"name":"state","rule":"one_hot","signals":["idle","run","halt"]},
+   {"name":"grant","rule":"mutex","signals":["gnt0","gnt1"]}]
+  `
+
+const signals = `["idle","run","halt","gnt0","gnt1"]`
+
+fn new_trace(name: Str, signal_list: Str = signals, group_list: Str = groups) -> Text {
+  "\{\"name\":{json.quote(name)},\"signals\":{signal_list},\"groups\":{group_list}}"
+}
+
+// Returns the trace's path for the rig. For an engineer, it goes after the team's.
+fn open_trace(rig: TestClient) -> Text {
+  "/traces/{rig.post("/traces", new_trace("{rig.name} trace")).text_at("id")}"
+}
+
 // ## Teams
 
 test "an engineer sees a team only while they're in it" {
@@ -104,14 +120,68 @@ test "an old session needs the password to create a key" {
   })
 }
 
+// ## Uploads
+
+test "a trace is seen by the rig that opened it and by the team's engineers" {
+  with_server(() => {
+    bench = set_up_bench("ann")
+    ((rig, key), (other_rig, _)) = (bench.add_rig("left"), bench.add_rig("right"))
+    path = open_trace(rig)
+    expect rig.get(path).text_at("name") == "left trace"
+    expect other_rig.get(path).status() == 404
+    expect rig.get(bench.path + path).status() == 401
+    expect bench.engineer.post("/traces", new_trace("mine")).status() == 401
+
+    expect bench.engineer.delete(key).status() == 204
+    expect rig.post("/traces", new_trace("late")).status() == 401
+    expect bench.engineer.get(bench.path + path).text_at("rig") == "left"
+  })
+}
+
+test "a team's traces are listed in pages, newest first" {
+  with_server(() => {
+    bench = set_up_bench("ann")
+    (rig, _) = bench.add_rig("rig")
+    for name in ["a", "b", "c"] { expect rig.post("/traces", new_trace(name)).status() == 201 }
+
+    first = bench.engineer.get("{bench.path}/traces?limit=2")
+    second = bench.engineer.get("{bench.path}/traces?limit=2&from={first.text_at("next")}")
+    expect first.text_at("traces.0.name") == "c" and first.int_at("traces.size") == 2
+    expect second.text_at("traces.0.name") == "a" and second.json_at("next") == "null"
+  })
+}
+
+test "a mistake in the signals or the groups is refused, with where it is" {
+  with_server(() => {
+    (rig, _) = set_up_bench("ann").add_rig("rig")
+    for (signal_list, group_list, field) in [
+      (`["a","a"]`, `[{"name":"g","rule":"mutex","signals":["a"]}]`, "signals[1]"),
+      (`["a"]`, `[{"name":"g","rule":"mutex","signals":["b"]}]`, "groups[0].signals[0]"),
+      (`["a"]`, `[{"name":"g","rule":"mutex","signals":["a","a"]}]`, "groups[0].signals[1]"),
+      (`["a"]`, `[{"name":"g","rule":"one_hot","signals":[]}]`, "groups[0].signals"),
+      (`["a"]`, `[{"name":"g","rule":"gray","signals":["a"]}]`, "groups[0].rule"),
+      (`["a"]`, `[]`, "groups"),
+    ] {
+      reply = rig.post("/traces", new_trace("t", signal_list, group_list))
+      expect reply.status() == 400 and reply.text_at("field") == field
+    }
+  })
+}
+
 // ## Every route
 
 fn set_up_customer(name: Str) -> Customer {
   bench = set_up_bench(name)
   (spare, seat) = bench.add_engineer("{name}_spare")
+  ((rig, _), (spare_rig, key)) = (bench.add_rig("{name} rig"), bench.add_rig("{name} spare rig"))
+  _ = open_trace(rig)
+  _ = open_trace(spare_rig)
   Customer {
-    people: [bench.engineer],
-    leavers: [(spare, bench.engineer.new_request("DELETE", seat, ""))],
+    people: [bench.engineer, rig],
+    leavers: [
+      (spare, bench.engineer.new_request("DELETE", seat, "")),
+      (spare_rig, bench.engineer.new_request("DELETE", key, "")),
+    ],
   }
 }
 

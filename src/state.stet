@@ -2,8 +2,9 @@
 import server/saved_state { Tx }
 import server/store
 import ./teams { Teams }
+import ./traces { Traces }
 
-pub type State { pub teams: Teams = Teams.new() }
+pub type State { pub teams: Teams = Teams.new(), pub traces: Traces = Traces.new() }
 pub State is store.Tables
 
 pub const database = saved_state.Database<State>.new()
@@ -12,7 +13,7 @@ pub State is saved_state.Stored {
   keeps_members = true
 
   fn rules(before: State, after: State, edit tx: Tx) {
-    State { teams } = after  // A new part won't compile until it's listed here.
+    State { teams, traces: _ } = after  // A new part won't compile until it's listed here.
     teams.check_rules(before.teams, edit tx)
   }
 }
