@@ -3,7 +3,7 @@ import json
 import tasks
 import server/access_test { Customer }
 import server/request_search
-import server/scenarios { TestClient, anonymous, as_user, kill, start, wait }
+import server/scenarios { Reply, TestClient, anonymous, as_user, kill, start, wait }
 
 with scenarios
 
@@ -51,6 +51,22 @@ fn new_trace(name: Str, signal_list: Str = signals, group_list: Str = groups) ->
 // Returns the trace's path for the rig. For an engineer, it goes after the team's.
 fn open_trace(rig: TestClient) -> Text {
   "/traces/{rig.post("/traces", new_trace("{rig.name} trace")).text_at("id")}"
+}
+
+fn put_chunk(rig: TestClient, path: Str, number: Int, chunk: Str) -> Reply {
+  rig.put("{path}/chunks/{number}", chunk, :text)
+}
+
+fn finish(rig: TestClient, path: Str, chunks: Int) -> Reply {
+  rig.post("{path}/finish", json.object().put("chunks", chunks).finish())
+}
+
+// Uploads a whole trace, and returns its path.
+fn upload(rig: TestClient, chunks: [Str]) -> Text {
+  path = open_trace(rig)
+  for number, chunk in chunks { expect put_chunk(rig, path, number, chunk).status() == 200 }
+  expect finish(rig, path, chunks.size).status() == 202
+  path
 }
 
 // ## Teams
@@ -168,13 +184,54 @@ test "a mistake in the signals or the groups is refused, with where it is" {
   })
 }
 
+test "chunks come in order, and a retry has to be the same chunk" {
+  with_server(() => {
+    (rig, _) = set_up_bench("ann").add_rig("rig")
+    path = open_trace(rig)
+    expect put_chunk(rig, path, 1, "10000\n").text_at("error") == "out_of_order"
+    for _ in 0..2 {
+      expect put_chunk(rig, path, 0, "10000\n").int_at("chunks") == 1
+    }
+
+    expect put_chunk(rig, path, 0, "01000\n").text_at("error") == "chunk_differs"
+    expect rig.get(path).text_at("status") == "uploading"
+  })
+}
+
+test "an upload finishes only with the right count, and then takes no more chunks" {
+  with_server(() => {
+    (rig, _) = set_up_bench("ann").add_rig("rig")
+    path = open_trace(rig)
+    expect put_chunk(rig, path, 0, "10000\n").status() == 200
+    for wrong in [0, 2] {
+      expect finish(rig, path, wrong).text_at("error") == "wrong_count"
+    }
+
+    for _ in 0..2 { expect finish(rig, path, 1).status() == 202 }
+    expect put_chunk(rig, path, 1, "10000\n").text_at("error") == "finished"
+  })
+}
+
+test "of two different chunks sent at once with one number, only one is taken" {
+  with_server(() => {
+    (rig, _) = set_up_bench("ann").add_rig("rig")
+    path = open_trace(rig)
+    statuses = simulate(only: [], () => {
+      tasks.map(["10000\n", "01000\n"], chunk => put_chunk(rig, path, 0, chunk).status())
+    })
+
+    expect statuses.sorted() == [200, 409] and rig.get(path).int_at("chunks") == 1
+  })
+}
+
 // ## Every route
 
 fn set_up_customer(name: Str) -> Customer {
   bench = set_up_bench(name)
   (spare, seat) = bench.add_engineer("{name}_spare")
   ((rig, _), (spare_rig, key)) = (bench.add_rig("{name} rig"), bench.add_rig("{name} spare rig"))
-  _ = open_trace(rig)
+  _ = upload(rig, ["10000\n11011\n"])
+  _ = upload(rig, [])  // The tests can repeat this finish on any new trace.
   _ = open_trace(spare_rig)
   Customer {
     people: [bench.engineer, rig],

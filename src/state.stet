@@ -11,6 +11,7 @@ pub const database = saved_state.Database<State>.new()
 
 pub State is saved_state.Stored {
   keeps_members = true
+  keeps_files = true
 
   fn rules(before: State, after: State, edit tx: Tx) {
     State { teams, traces: _ } = after  // A new part won't compile until it's listed here.

@@ -1,5 +1,6 @@
 // The stored traces. Every key begins with a team's id and a trace's.
 import error
+import server/attachments
 import server/saved_state { Tx }
 import server/store
 import ./access { Engineer, Rig }
@@ -10,9 +11,13 @@ const max_traces_per_team = 10_000
 
 pub type TraceKey = (Text, Text)
 
+// The hash tells a retry from a different chunk with the same number.
+data Chunk { sha256: Text, file: attachments.File? }
+
 pub type Traces {
   traces: store.Table<TraceKey, Trace> = store.Table(),
   layouts: store.Table<TraceKey, Layout, store.OnDisk> = store.Table(),
+  chunks: store.Table<(Text, Text, Int), Chunk, store.OnDisk> = store.Table(),  // by number
 }
 
 pub Traces is store.Tables
@@ -40,6 +45,36 @@ pub fn Traces.open(edit self, edit tx: Tx, rig: Rig, name: Str, layout: Layout) 
   @traces.insert((rig.team, id), opened)
   @layouts.insert((rig.team, id), layout)
   opened.view(id)
+}
+
+pub fn Traces.add_chunk(
+  edit self,
+  rig: Rig,
+  id: Str,
+  number: Size,
+  file: attachments.File,
+) -> TraceView {
+  var uploading = @for_rig(rig, id)
+  uploading.check_chunk(number)
+  if number < uploading.chunks {
+    earlier = @chunks.get((rig.team, id, number)) else panic("a chunk's hash is kept")
+    if earlier.sha256 != file.sha256 {
+      fail error.conflict("That chunk has arrived with other contents.", code: "chunk_differs")
+    }
+  } else {
+    uploading.add_chunk()
+    @traces.put((rig.team, id), uploading)
+    @chunks.insert((rig.team, id, number), Chunk { sha256: file.sha256, file })
+  }
+
+  uploading.view(id)
+}
+
+pub fn Traces.finish_upload(edit self, rig: Rig, id: Str, chunks_sent: Size) -> TraceView {
+  var uploaded = @for_rig(rig, id)
+  uploaded.finish_upload(chunks_sent)
+  @traces.put((rig.team, id), uploaded)
+  uploaded.view(id)
 }
 
 // ## For engineers

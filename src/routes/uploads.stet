@@ -1,7 +1,9 @@
 // The routes by which a rig uploads a trace.
 import error
 import json { Json }
-import server/http { Created, Reply, Request, Response, SignedIn }
+import server/attachments
+import server/http { Accepted, Created, Reply, Request, Response, SignedIn }
+import server/rules
 import server/verbs { Verbs }
 import ../access
 import ../core/layout { Layout, Mistake, Name, NamedGroups, SignalNames }
@@ -9,6 +11,7 @@ import ../state { database }
 import ../trace { TraceView }
 
 const max_layout_bytes = 4 << 20
+const max_chunk_bytes = 64 << 20
 
 pub fn add_routes(edit router: http.Router<Text>) {
   router.with(http.Options { caller_kinds: ["team_key"] }, rigs => {
@@ -16,6 +19,11 @@ pub fn add_routes(edit router: http.Router<Text>) {
       group.write("POST /traces", open)
     })
 
+    rigs.with(http.Options { max_body: max_chunk_bytes, stream_body: true }, group => {
+      group.write_stream("PUT /traces/:id/chunks/:number", put_chunk)
+    })
+
+    rigs.write("POST /traces/:id/finish", finish)
     rigs.read("GET /traces/:id", show)
   })
 }
@@ -39,6 +47,39 @@ fn refusal(mistake: Mistake) -> error.Error {
     :repeated_member(group, at) => error.with_field(repeated, "groups[{group}].signals[{at}]")
     :unknown_member(group, at) => error.with_field(unknown, "groups[{group}].signals[{at}]")
   }
+}
+
+fn put_chunk(
+  caller: SignedIn<Text>,
+  edit out: http.Stream,
+  request: Request,
+  id: Str,
+  number: Size,
+) {
+  attachments.receive(
+    request,
+    rules.caller(caller),
+    database.upload_folder(),
+    max_chunk_bytes,
+    edit out,
+    database,
+    (state, tx) => {
+      rig = access.rig(tx.members, caller)
+      state.traces.for_rig(rig, id).check_chunk(number)
+      rig.team  // The chunk counts against the team's quota.
+    },
+    (state, tx, file) => {
+      http.json_of(200, state.traces.add_chunk(access.rig(tx.members, caller), id, number, file))
+    },
+  )
+}
+
+data Finish is Json { chunks: Size }
+
+fn finish(caller: SignedIn<Text>, request: Request, id: Str, sent: Finish) -> Response {
+  database.write(request, caller, (state, tx) => {
+    Accepted(state.traces.finish_upload(access.rig(tx.members, caller), id, sent.chunks)).respond()
+  })
 }
 
 fn show(caller: SignedIn<Text>, id: Str) -> TraceView {
