@@ -1,0 +1,39 @@
+import ./group { Group }
+
+// Two signals, and this many groups that each have both.
+fn pairs(count: Size) -> Layout {
+  pair = Group { name: "g", rule: :mutex, signals: [0, 1] }
+  Layout { signals: ["a", "b"], groups: List.filled(count, pair) }
+}
+
+fn first_slice(of: Layout, text: Str, max_violations: Int = 1_000_000) -> Slice {
+  check_slice(of, Checker(of), :bytes(copy text.bytes), max_violations)
+}
+
+test "a slice ends once it has 2,000 violations to save" {
+  checked = first_slice(pairs(10), "00\n11\n".repeat(300))
+  expect checked.found.size == 2_000 and checked.bytes_read == 200 * 6 and checked.problem is none
+}
+
+test "a slice of a clean trace ends too, if its groups are costly" {
+  expect first_slice(pairs(1_000), "00\n".repeat(3_000)).checker.cycles == 1_999
+}
+
+test "a bad line stops the check at that line" {
+  checked = first_slice(pairs(1), "11\n00\n1x\n11\n")
+  expect checked.problem == :bad_line and checked.checker.cycles == 2
+}
+
+test "a trace may have as many violations as its limit, and no more" {
+  expect first_slice(pairs(1), "11\n00\n11\n", max_violations: 2).problem is none
+  over = first_slice(pairs(1), "11\n00\n11\n00\nxx\n", max_violations: 1)
+  expect over.problem == :too_many_violations and over.checker.cycles == 3
+}
+
+test "the end of the trace checks a last line that has no line break" {
+  last = first_slice(pairs(1), "00\n11").checker
+  expect check_slice(pairs(1), last, :end_of_trace, 1).found.size == 1
+  expect check_slice(pairs(1), last, :end_of_trace, 0).problem == :too_many_violations
+  expect check_slice(pairs(1), first_slice(pairs(1), "1").checker, :end_of_trace, 1).problem
+    == :bad_line
+}
