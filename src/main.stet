@@ -10,6 +10,7 @@ import server/http
 import server/members
 import server/saved_state
 import server/saved_state_disk
+import ./background
 import ./routes/accounts
 import ./routes/reports
 import ./routes/rigs
@@ -23,6 +24,7 @@ fn add_routes(edit router: http.Router<Text>) {
   rigs.add_routes(edit router)
   uploads.add_routes(edit router)
   reports.add_routes(edit router)
+  router.background(() => background.run())
   router.health("/healthz", () => true)
 }
 

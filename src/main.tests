@@ -3,7 +3,10 @@ import json
 import tasks
 import server/access_test { Customer }
 import server/request_search
-import server/scenarios { Reply, TestClient, anonymous, as_user, kill, start, wait }
+import server/scenarios {
+  Reply, TestClient, anonymous, as_user, becomes_true, count_files_containing,
+  count_writes_containing, kill, start, wait,
+}
 
 with scenarios
 
@@ -67,6 +70,12 @@ fn upload(rig: TestClient, chunks: [Str]) -> Text {
   for number, chunk in chunks { expect put_chunk(rig, path, number, chunk).status() == 200 }
   expect finish(rig, path, chunks.size).status() == 202
   path
+}
+
+// Waits for the check to end, and returns the trace as the rig then sees it.
+fn outcome(rig: TestClient, path: Str) -> Reply {
+  expect becomes_true(1m, () => rig.get(path).text_at("status") is "done" | "failed")
+  rig.get(path)
 }
 
 // ## Teams
@@ -224,14 +233,58 @@ test "of two different chunks sent at once with one number, only one is taken" {
   })
 }
 
+// ## Checks
+
+test "chunks are checked as they arrive, and their files then go" {
+  with_server(() => {
+    (rig, _) = set_up_bench("ann").add_rig("rig")
+    path = open_trace(rig)
+    chunk = "10000\n11000\n01011\n001"
+    expect put_chunk(rig, path, 0, chunk).status() == 200
+    expect becomes_true(1s, () => rig.get(path).int_at("violations") == 2)
+    expect rig.get(path).text_at("status") == "uploading"
+    expect count_writes_containing(chunk) > 0
+    expect becomes_true(1m, () => count_files_containing(chunk) == 0)
+
+    expect put_chunk(rig, path, 0, chunk).status() == 200
+    expect put_chunk(rig, path, 1, "00").status() == 200 and finish(rig, path, 2).status() == 202
+    done = outcome(rig, path)
+    expect done.text_at("status") == "done"
+    expect done.int_at("cycles") == 4 and done.int_at("violations") == 2
+  })
+}
+
+test "a bad line fails the trace, which then takes no more" {
+  with_server(() => {
+    (rig, _) = set_up_bench("ann").add_rig("rig")
+    path = open_trace(rig)
+    expect put_chunk(rig, path, 0, "10000\n1x000\n10000\n").status() == 200
+    failed = outcome(rig, path)
+    expect failed.text_at("problem") == "bad_line" and failed.int_at("cycles") == 1
+    expect put_chunk(rig, path, 1, "10000\n").text_at("error") == "trace_failed"
+    expect finish(rig, path, 1).text_at("error") == "trace_failed"
+  })
+}
+
+test "a trace that stops inside a line fails, and an empty one is clean" {
+  with_server(() => {
+    (rig, _) = set_up_bench("ann").add_rig("rig")
+    expect outcome(rig, upload(rig, ["10000\n100"])).text_at("problem") == "bad_line"
+    for empty in [upload(rig, []), upload(rig, ["", ""])] {
+      done = outcome(rig, empty)
+      expect done.text_at("status") == "done" and done.int_at("cycles") == 0
+    }
+  })
+}
+
 // ## Every route
 
 fn set_up_customer(name: Str) -> Customer {
   bench = set_up_bench(name)
   (spare, seat) = bench.add_engineer("{name}_spare")
   ((rig, _), (spare_rig, key)) = (bench.add_rig("{name} rig"), bench.add_rig("{name} spare rig"))
-  _ = upload(rig, ["10000\n11011\n"])
   _ = upload(rig, [])  // The tests can repeat this finish on any new trace.
+  _ = outcome(rig, upload(rig, ["10000\n11011\n"]))
   _ = open_trace(spare_rig)
   Customer {
     people: [bench.engineer, rig],

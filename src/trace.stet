@@ -3,8 +3,14 @@ import error
 import json { Json }
 import server/store
 import ./access { Rig }
+import ./core/slice { Problem, Slice }
 
 const max_chunks = 100_000
+
+// The next byte to check.
+pub data Position { chunk: Size = 0, offset: Size = 0 }
+
+pub type Outcome = done | failed(Problem)
 
 pub type Trace {
   pub readonly name: Text,
@@ -13,7 +19,15 @@ pub type Trace {
   pub readonly opened_at: Moment,
   pub readonly chunks: Size = 0,
   pub readonly is_uploaded: Bool = false,
+  pub readonly position: Position = Position {},
+  pub readonly cycles: Size = 0,
+  pub readonly violations: Size = 0,
+  pub readonly outcome: Outcome? = none,
 }
+  claim @position.chunk <= @chunks
+
+  // There's no report until the rig has sent every chunk, and each has been checked.
+  claim if @outcome is some(:done) { @is_uploaded and @position.chunk == @chunks }
 
 pub Trace is store.Row
 
@@ -21,11 +35,23 @@ pub fn Trace.new(name: Str, rig: Rig, now: Moment) -> Trace {
   Trace { name, rig_id: rig.id, rig_name: rig.name, opened_at: now }
 }
 
+// ## Uploading
+
+fn Trace.has_failed(self) -> Bool { @outcome is some(:failed(_)) }
+
+fn Trace.refuse_if_failed(self) {
+  if @has_failed() {
+    fail error.conflict("The trace's check has failed.", code: "trace_failed")
+  }
+}
+
 // Fails unless the chunk `number` may be sent now, either as the next one or as a retry.
 pub fn Trace.check_chunk(self, number: Size) {
   claim succeeds
-    == (number < @chunks or (number == @chunks and number < max_chunks and not @is_uploaded))
+    == (not @has_failed()
+      and (number < @chunks or (number == @chunks and number < max_chunks and not @is_uploaded)))
 
+  @refuse_if_failed()
   if number < @chunks { return }
   if @is_uploaded {
     fail error.conflict("The upload has finished.", code: "finished")
@@ -48,9 +74,10 @@ pub fn Trace.add_chunk(edit self) {
 // The rig says how many chunks it sent, so that a trace whose last one was lost can't pass as
 // clean.
 pub fn Trace.finish_upload(edit self, chunks_sent: Size) {
-  claim succeeds == (chunks_sent == @chunks)
+  claim succeeds == (chunks_sent == @chunks and not @has_failed())
   claim if succeeds { @is_uploaded }
 
+  @refuse_if_failed()
   if chunks_sent != @chunks {
     fail error.conflict("The number of chunks that have arrived is {@chunks}.", code: "wrong_count")
   }
@@ -58,13 +85,44 @@ pub fn Trace.finish_upload(edit self, chunks_sent: Size) {
   @is_uploaded = true
 }
 
-pub type Status = uploading | checking
+// ## Checking
 
-pub fn Trace.status(self) -> Status {
-  if @is_uploaded { :checking } else { :uploading }
+// Chunks are checked as they arrive. The end of the trace takes one more turn.
+pub fn Trace.needs_checking(self) -> Bool {
+  @outcome is none and (@position.chunk < @chunks or @is_uploaded)
 }
 
-// What clients are told about a trace.
+// Records a slice of the chunk at `position`, which has `chunk_size` bytes.
+pub fn Trace.record_slice(edit self, checked: Slice, chunk_size: Size) {
+  require @outcome is none and @position.chunk < @chunks
+
+  offset = @position.offset + checked.bytes_read
+  @position = if offset < chunk_size {
+    Position { chunk: @position.chunk, offset }
+  } else {
+    Position { chunk: @position.chunk + 1 }
+  }
+
+  @record_findings(checked)
+}
+
+pub fn Trace.record_end(edit self, checked: Slice) {
+  require @outcome is none and @position.chunk == @chunks and @is_uploaded
+
+  @record_findings(checked)
+  if @outcome is none { @outcome = :done }
+}
+
+fn Trace.record_findings(edit self, checked: Slice) {
+  @cycles = checked.checker.cycles
+  @violations = checked.checker.violations
+  if checked.problem is some(problem) { @outcome = :failed(problem) }
+}
+
+// ## What clients are told
+
+pub type Status = uploading | checking | done | failed
+
 pub data TraceView is Json {
   id: Text,
   name: Text,
@@ -72,15 +130,29 @@ pub data TraceView is Json {
   opened_at: Moment,
   status: Status,
   chunks: Int,
+  cycles: Int,
+  violations: Int,
+  problem: Problem?,
 }
 
 pub fn Trace.view(self, id: Str) -> TraceView {
+  claim if result.status is :done { @is_uploaded and @position.chunk == @chunks }
+
+  status: Status = match @outcome {
+    none => if @is_uploaded { :checking } else { :uploading }
+    some(:done) => :done
+    some(:failed(_)) => :failed
+  }
+
   TraceView {
     id,
     name: @name,
     rig: @rig_name,
     opened_at: @opened_at,
-    status: @status(),
+    status,
     chunks: @chunks,
+    cycles: @cycles,
+    violations: @violations,
+    problem: if @outcome is some(:failed(problem)) { problem } else { none },
   }
 }

@@ -4,20 +4,34 @@ import server/attachments
 import server/saved_state { Tx }
 import server/store
 import ./access { Engineer, Rig }
+import ./core/checker { Checker }
 import ./core/layout { Layout }
-import ./trace { Trace, TraceView }
+import ./core/rota { TraceKey }
+import ./core/runs { Run }
+import ./core/slice { Slice }
+import ./trace { Position, Trace, TraceView }
 
 const max_traces_per_team = 10_000
+const max_violations_per_trace = 1_000_000
 
-pub type TraceKey = (Text, Text)
+data TraceIndexes { waiting: store.Index<Text> }
 
-// The hash tells a retry from a different chunk with the same number.
+TraceIndexes is store.Indexes<TraceKey, Trace> {
+  fn add_keys(edit self, key: TraceKey, row: Trace) {
+    if row.needs_checking() { @waiting.add(key.0) }
+  }
+}
+
+// The file goes once it's been checked. The hash stays, to tell a retry from a different chunk.
 data Chunk { sha256: Text, file: attachments.File? }
 
 pub type Traces {
-  traces: store.Table<TraceKey, Trace> = store.Table(),
+  traces: store.Table<TraceKey, Trace, store.InMemory, TraceIndexes> = store.Table(),
   layouts: store.Table<TraceKey, Layout, store.OnDisk> = store.Table(),
   chunks: store.Table<(Text, Text, Int), Chunk, store.OnDisk> = store.Table(),  // by number
+  checkers: store.Table<TraceKey, Checker, store.OnDisk> = store.Table(),
+  // By first cycle and then group, which is a report's order.
+  violations: store.Table<(Text, Text, Int, Int), Run, store.OnDisk> = store.Table(),
 }
 
 pub Traces is store.Tables
@@ -44,6 +58,7 @@ pub fn Traces.open(edit self, edit tx: Tx, rig: Rig, name: Str, layout: Layout) 
   opened = Trace(name, rig, tx.now)
   @traces.insert((rig.team, id), opened)
   @layouts.insert((rig.team, id), layout)
+  @checkers.insert((rig.team, id), Checker(layout))
   opened.view(id)
 }
 
@@ -86,4 +101,62 @@ pub fn Traces.for_engineer(self, engineer: Engineer, id: Str) -> Trace {
 // A page of the team's traces, newest first.
 pub fn Traces.list(self, engineer: Engineer, cursor: Str, limit: Int) -> store.Page<TraceView> {
   @traces.all().under(engineer.team).reversed().page(cursor, limit, ((_, id), row) => row.view(id))
+}
+
+// ## For the background checks
+// These reach any team's rows, so package.stet keeps them from the routes.
+
+// The traces that need a turn.
+pub fn Traces.waiting(self) -> List<TraceKey> { @traces.all_by(it => it.waiting).keys() }
+
+// What one turn starts from. There's no `chunk` at the end of the trace.
+pub data Turn {
+  from: Position,
+  chunk: attachments.File?,
+  layout: Layout,
+  checker: Checker,
+  max_violations: Int,
+}
+
+pub fn Traces.next_turn(self, key: TraceKey) -> Turn? {
+  current = try @traces.get(key)
+  if not current.needs_checking() { return none }
+
+  Turn {
+    from: current.position,
+    chunk: @unchecked_file(key, current),
+    layout: @layouts.get(key) else panic("a trace has a layout"),
+    checker: @checkers.get(key) else panic("a trace has a checker until its check ends"),
+    max_violations: max_violations_per_trace,
+  }
+}
+
+fn Traces.unchecked_file(self, key: TraceKey, of: Trace) -> attachments.File? {
+  if of.position.chunk == of.chunks { return none }
+  chunk = @chunks.get((key.0, key.1, of.position.chunk)) else panic("chunks have no gaps")
+  file = chunk.file else panic("a chunk's file is kept until it's been checked")
+  file
+}
+
+// Saves what a turn found, unless the trace has moved on since the turn began at `from`.
+pub fn Traces.save_turn(edit self, key: TraceKey, from: Position, checked: Slice) {
+  (team, id) = key
+  var current = @traces.get(key) else return
+  if current.position != from or not current.needs_checking() { return }
+
+  if @unchecked_file(key, current) is some(file) {
+    current.record_slice(checked, file.blob.size)
+    if current.position.chunk > from.chunk {
+      @chunks.put((team, id, from.chunk), Chunk { sha256: file.sha256, file: none })
+    }
+  } else {
+    current.record_end(checked)
+  }
+
+  for found in checked.found {
+    @violations.put((team, id, found.run.first, found.group), found.run)
+  }
+
+  if current.outcome is none { @checkers.put(key, checked.checker) } else { @checkers.remove(key) }
+  @traces.put(key, current)
 }
