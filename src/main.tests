@@ -5,7 +5,7 @@ import server/access_test { Customer }
 import server/request_search
 import server/scenarios {
   Reply, TestClient, anonymous, as_user, becomes_true, count_files_containing,
-  count_writes_containing, kill, start, wait,
+  count_writes_containing, kill, set_disk_fault, start, wait,
 }
 
 with scenarios
@@ -277,6 +277,111 @@ test "a trace that stops inside a line fails, and an empty one is clean" {
   })
 }
 
+// ## Reports
+
+// The columns are idle, run, halt, gnt0 and gnt1.
+const example = "00000\n00011\n01111\n10011\n10010\n00000\n"
+
+const example_report = [
+  `{"group":"state","rule":"one_hot","first_cycle":0,"last_cycle":2,"witness":{"cycle":2,"kind":"both_high","signals":["run","halt"]}}`,
+  `{"group":"grant","rule":"mutex","first_cycle":1,"last_cycle":3,"witness":{"cycle":1,"kind":"both_high","signals":["gnt0","gnt1"]}}`,
+  `{"group":"state","rule":"one_hot","first_cycle":5,"last_cycle":5,"witness":{"cycle":5,"kind":"none_high","signals":["idle","run","halt"]}}`,
+]
+
+fn Bench.expect_example_report(self, rig: TestClient, path: Str) {
+  expect outcome(rig, path).int_at("violations") == 3
+  report = @engineer.get("{@path}{path}/violations")
+  expect report.json_at("violations") == "[{example_report.join(",")}]"
+}
+
+test "the report is the same wherever the trace is cut" {
+  with_server(() => {
+    bench = set_up_bench("ann")
+    (rig, _) = bench.add_rig("rig")
+    for cut in 0..=example.size {
+      bench.expect_example_report(rig, upload(rig, [example[..cut], example[cut..]]))
+    }
+
+    bytes = List.filled_by(example.size, at => example[at..at + 1])
+    bench.expect_example_report(rig, upload(rig, bytes))
+  })
+}
+
+test "a report of many slices is paged with no violation lost or repeated" {
+  with_server(() => {
+    bench = set_up_bench("ann")
+    (rig, _) = bench.add_rig("rig")
+
+    // One long run of `grant` spans every slice, while `state` breaks on every other cycle.
+    path = upload(rig, ["10011\n00011\n".repeat(4_500)])
+    expect outcome(rig, path).int_at("violations") == 4_501
+    var cursor = "", spans = List<(Int, Int)>()
+    loop {
+      page = bench.engineer.get("{bench.path}{path}/violations?limit=1000&from={cursor}")
+      doc = json.parse(page.body)
+      for item in doc.at("violations").items() {
+        spans.push((item.at("first_cycle").int(), item.at("last_cycle").int()))
+      }
+
+      cursor = doc.at("next").opt_text() else break
+    }
+
+    expect spans == [(0, 8_999)] + List.filled_by(4_500, i => (2 * i + 1, 2 * i + 1))
+  })
+}
+
+test "there's no report while a trace is unfinished, or once it has failed" {
+  with_server(() => {
+    bench = set_up_bench("ann")
+    (rig, _) = bench.add_rig("rig")
+    path = open_trace(rig)
+    expect put_chunk(rig, path, 0, example).status() == 200
+    wait(1m)
+    expect bench.engineer.get("{bench.path}{path}/violations").text_at("error") == "not_done"
+
+    expect put_chunk(rig, path, 1, "x\n").status() == 200
+    wait(1m)
+    expect bench.engineer.get("{bench.path}{path}/violations").text_at("error") == "trace_failed"
+  })
+}
+
+test "whatever fails, a rig that retries gets the same report" {
+  set_time_limit(5m)
+  with_server(() => {
+    bench = set_up_bench("ann")
+    (rig, _) = bench.add_rig("rig")
+    path = open_trace(rig)
+    send = [example[..8], example[8..]]
+    acknowledged = simulate(() => {
+      replies = [put_chunk(rig, path, 0, send[0]), put_chunk(rig, path, 1, send[1])]
+      _ = finish(rig, path, 2)
+      wait(1s)
+      replies.count(reply => reply.end is :status(200))
+    })
+
+    expect rig.get(path).int_at("chunks") >= acknowledged
+    for number, chunk in send { expect put_chunk(rig, path, number, chunk).status() == 200 }
+    expect finish(rig, path, 2).status() == 202
+    bench.expect_example_report(rig, path)
+  })
+}
+
+test "one team's backlog doesn't hold up another's check" {
+  with_server(() => {
+    ((busy, _), bench) = (set_up_bench("bo").add_rig("busy"), set_up_bench("ann"))
+    (rig, _) = bench.add_rig("rig")
+
+    // Work takes no simulated time, so a slow disk makes each turn take some.
+    set_disk_fault(:slow(100ms))
+    backlog = tasks.map_index(8, _ => upload(busy, ["10000\n00000\n".repeat(8_000)]))
+    bench.expect_example_report(rig, upload(rig, [example]))
+    expect backlog.all(path => busy.get(path).text_at("status") == "checking")
+
+    set_disk_fault(:ok)
+    expect backlog.all(path => outcome(busy, path).int_at("violations") == 8_000)
+  })
+}
+
 // ## Every route
 
 fn set_up_customer(name: Str) -> Customer {
@@ -284,7 +389,13 @@ fn set_up_customer(name: Str) -> Customer {
   (spare, seat) = bench.add_engineer("{name}_spare")
   ((rig, _), (spare_rig, key)) = (bench.add_rig("{name} rig"), bench.add_rig("{name} spare rig"))
   _ = upload(rig, [])  // The tests can repeat this finish on any new trace.
-  _ = outcome(rig, upload(rig, ["10000\n11011\n"]))
+
+  // A leak of a report is recognized by the name of its group.
+  own_trace = new_trace(name, group_list: groups.replace("state", "{name} state"))
+  path = "/traces/{rig.post("/traces", own_trace).text_at("id")}"
+  expect put_chunk(rig, path, 0, example).status() == 200 and finish(rig, path, 1).status() == 202
+  _ = outcome(rig, path)
+
   _ = open_trace(spare_rig)
   Customer {
     people: [bench.engineer, rig],

@@ -119,6 +119,16 @@ fn Trace.record_findings(edit self, checked: Slice) {
   if checked.problem is some(problem) { @outcome = :failed(problem) }
 }
 
+// Until the end, a run may still grow, and a later line may be bad.
+pub fn Trace.require_report(self) {
+  claim succeeds == (@outcome is some(:done))
+
+  @refuse_if_failed()
+  if @outcome is none {
+    fail error.conflict("The check hasn't finished.", code: "not_done")
+  }
+}
+
 // ## What clients are told
 
 pub type Status = uploading | checking | done | failed

@@ -10,6 +10,7 @@ import ./core/rota { TraceKey }
 import ./core/runs { Run }
 import ./core/slice { Slice }
 import ./trace { Position, Trace, TraceView }
+import ./violation_view { ViolationView }
 
 const max_traces_per_team = 10_000
 const max_violations_per_trace = 1_000_000
@@ -101,6 +102,24 @@ pub fn Traces.for_engineer(self, engineer: Engineer, id: Str) -> Trace {
 // A page of the team's traces, newest first.
 pub fn Traces.list(self, engineer: Engineer, cursor: Str, limit: Int) -> store.Page<TraceView> {
   @traces.all().under(engineer.team).reversed().page(cursor, limit, ((_, id), row) => row.view(id))
+}
+
+// Fails unless the whole trace has been checked.
+fn Traces.report_layout(self, engineer: Engineer, id: Str) -> Layout {
+  @for_engineer(engineer, id).require_report()
+  @layouts.get((engineer.team, id)) else panic("a trace has a layout")
+}
+
+pub fn Traces.report_page(
+  self,
+  engineer: Engineer,
+  id: Str,
+  cursor: Str,
+  limit: Int,
+) -> store.Page<ViolationView> {
+  layout = @report_layout(engineer, id)
+  rows = @violations.all().under((engineer.team, id))
+  rows.page(cursor, limit, ((_, _, _, group), run) => ViolationView(layout, group, run))
 }
 
 // ## For the background checks

@@ -1,14 +1,16 @@
-// The routes by which engineers see their team's traces.
+// The routes by which engineers see their team's traces and their reports.
 import json { Json }
 import server/http { Request, SignedIn }
 import server/verbs { Verbs }
 import ../access
 import ../state { database }
 import ../trace { TraceView }
+import ../violation_view { ViolationView }
 
 pub fn add_routes(edit router: http.Router<Text>) {
   router.read("GET /teams/:team/traces", list)
   router.read("GET /teams/:team/traces/:id", show)
+  router.read("GET /teams/:team/traces/:id/violations", violations)
 }
 
 type PageSize = Int where 1 <= it <= 1_000
@@ -27,4 +29,21 @@ fn list(caller: SignedIn<Text>, request: Request, team: Str, paging: Paging) -> 
 fn show(caller: SignedIn<Text>, team: Str, id: Str) -> TraceView {
   state = database.state()
   state.traces.for_engineer(access.engineer(state.teams, caller, team), id).view(id)
+}
+
+data ViolationList { violations: List<ViolationView>, next: Text? }
+ViolationList is Json { writes_null = true }
+
+fn violations(
+  caller: SignedIn<Text>,
+  request: Request,
+  team: Str,
+  id: Str,
+  paging: Paging,
+) -> ViolationList {
+  database.read(request, state => {
+    engineer = access.engineer(state.teams, caller, team)
+    page = state.traces.report_page(engineer, id, paging.from, paging.limit)
+    ViolationList { violations: page.items, next: page.next }
+  })
 }
