@@ -1,4 +1,5 @@
 // These tests run the real server on a simulated network, disk and clock.
+import csv
 import json
 import tasks
 import server/access_test { Customer }
@@ -337,11 +338,50 @@ test "there's no report while a trace is unfinished, or once it has failed" {
     path = open_trace(rig)
     expect put_chunk(rig, path, 0, example).status() == 200
     wait(1m)
-    expect bench.engineer.get("{bench.path}{path}/violations").text_at("error") == "not_done"
+    reports = ["violations", "violations.csv"].map(form => "{bench.path}{path}/{form}")
+    for report in reports {
+      expect bench.engineer.get(report).text_at("error") == "not_done"
+    }
 
     expect put_chunk(rig, path, 1, "x\n").status() == 200
     wait(1m)
-    expect bench.engineer.get("{bench.path}{path}/violations").text_at("error") == "trace_failed"
+    for report in reports {
+      expect bench.engineer.get(report).text_at("error") == "trace_failed"
+    }
+  })
+}
+
+fn Bench.download(self, path: Str) -> List<List<Text>> {
+  reply = @engineer.get("{@path}{path}/violations.csv")
+  expect reply.header("content-type") == "text/csv; charset=utf-8"
+  csv.rows(reply.body.trim_prefix("\u{feff}"), ',')
+}
+
+test "the spreadsheet has a header, and a row for each violation" {
+  with_server(() => {
+    bench = set_up_bench("ann")
+    (rig, _) = bench.add_rig("rig")
+    (broken, clean) = (upload(rig, [example]), upload(rig, ["10000\n"]))
+    wait(1s)
+    expect bench.download(clean).size == 1
+    expect bench.download(broken).map(row => row.join("|")) == [
+      "group|rule|first_cycle|last_cycle|witness_cycle|witness_kind|witness_signals",
+      "state|one_hot|0|2|2|both_high|run halt",
+      "grant|mutex|1|3|1|both_high|gnt0 gnt1",
+      "state|one_hot|5|5|5|none_high|idle run halt",
+    ]
+  })
+}
+
+test "a name can't run as a formula in the spreadsheet, or add a cell" {
+  with_server(() => {
+    bench = set_up_bench("ann")
+    (rig, _) = bench.add_rig("rig")
+    group_list = `[{"name":"=1,\"x\"","rule":"one_hot","signals":["@a"]}]`
+    path = "/traces/{rig.post("/traces", new_trace("t", `["@a"]`, group_list)).text_at("id")}"
+    expect put_chunk(rig, path, 0, "0").status() == 200 and finish(rig, path, 1).status() == 202
+    wait(1s)
+    expect bench.download(path)[1] == [`'=1,"x"`, "one_hot", "0", "0", "0", "none_high", "'@a"]
   })
 }
 
@@ -395,6 +435,9 @@ fn set_up_customer(name: Str) -> Customer {
   path = "/traces/{rig.post("/traces", own_trace).text_at("id")}"
   expect put_chunk(rig, path, 0, example).status() == 200 and finish(rig, path, 1).status() == 202
   _ = outcome(rig, path)
+  for form in ["violations", "violations.csv"] {
+    expect bench.engineer.get("{bench.path}{path}/{form}").contains(name)
+  }
 
   _ = open_trace(spare_rig)
   Customer {

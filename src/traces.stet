@@ -2,6 +2,7 @@
 import error
 import server/attachments
 import server/saved_state { Tx }
+import server/sheets
 import server/store
 import ./access { Engineer, Rig }
 import ./core/checker { Checker }
@@ -120,6 +121,13 @@ pub fn Traces.report_page(
   layout = @report_layout(engineer, id)
   rows = @violations.all().under((engineer.team, id))
   rows.page(cursor, limit, ((_, _, _, group), run) => ViolationView(layout, group, run))
+}
+
+pub fn Traces.export_report(self, engineer: Engineer, id: Str, edit rows: sheets.Rows) {
+  layout = @report_layout(engineer, id)
+  rows.of(@violations.all().under((engineer.team, id)), ((_, _, _, group), run, sheet) => {
+    ViolationView(layout, group, run).write_cells(edit sheet)
+  })
 }
 
 // ## For the background checks

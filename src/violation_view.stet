@@ -1,4 +1,5 @@
 // A violation as an engineer is shown it, with names in place of positions.
+import csv
 import json { Json }
 import ./core/group { Rule }
 import ./core/layout { Layout }
@@ -29,4 +30,24 @@ pub fn ViolationView.new(layout: Layout, group_at: Int, run: Run) -> ViolationVi
       signals: broken.witness_signals(run.fault).map(signal => layout.signals[signal]),
     },
   }
+}
+
+// A spreadsheet with just its header. A name that could run as a formula, or be read as a number,
+// is marked as text.
+pub fn new_sheet() -> csv.Writer {
+  var sheet =
+    csv.Writer.for_people(',', [:words, :general, :general, :general, :general, :general, :words])
+  sheet.write_row([
+    "group", "rule", "first_cycle", "last_cycle", "witness_cycle", "witness_kind",
+    "witness_signals",
+  ])
+  sheet
+}
+
+pub fn ViolationView.write_cells(self, edit sheet: csv.Writer) {
+  sheet.write_cell(@group)
+  sheet.write_cell(@rule.name)
+  for cycle in [@first_cycle, @last_cycle, @witness.cycle] { sheet.write_cell("{cycle}") }
+  sheet.write_cell(@witness.kind.name)
+  sheet.write_cell(@witness.signals.join(" "))
 }

@@ -1,6 +1,8 @@
 // The routes by which engineers see their team's traces and their reports.
 import json { Json }
+import server/exports
 import server/http { Request, SignedIn }
+import server/sheets
 import server/verbs { Verbs }
 import ../access
 import ../state { database }
@@ -11,6 +13,10 @@ pub fn add_routes(edit router: http.Router<Text>) {
   router.read("GET /teams/:team/traces", list)
   router.read("GET /teams/:team/traces/:id", show)
   router.read("GET /teams/:team/traces/:id/violations", violations)
+  router.with(
+    exports.long,
+    group => group.stream("GET /teams/:team/traces/:id/violations.csv", download),
+  )
 }
 
 type PageSize = Int where 1 <= it <= 1_000
@@ -46,4 +52,19 @@ fn violations(
     page = state.traces.report_page(engineer, id, paging.from, paging.limit)
     ViolationList { violations: page.items, next: page.next }
   })
+}
+
+fn download(caller: SignedIn<Text>, edit out: http.Stream, team: Str, id: Str) {
+  sheets.send(
+    database.upload_folder().path,
+    caller.id,
+    exports.File { name: "violations.csv" },
+    violation_view.new_sheet(),
+    database.state(),
+    (state, rows) => {
+      state.traces.export_report(access.engineer(state.teams, caller, team), id, edit rows)
+    },
+    () => database.state().teams.has_engineer(team, caller.id),
+    edit out,
+  )
 }
