@@ -6,4 +6,4 @@ limits src/main.stet
   may read $BACKUP_SENT
   // `including` lets an operator link a subfolder to another disk, which they name in MORE_DATA.
   may edit ($DATA or data) including $MORE_DATA
-  only src/background may use src/traces.Traces.waiting, src/traces.Traces.next_turn, src/traces.Traces.save_turn
+  only src/background may use src/traces.Traces.waiting, src/traces.Traces.next_turn, src/traces.Traces.save_turn, src/traces.Traces.sweep

@@ -58,7 +58,20 @@ fn try_turn(key: TraceKey) -> Bool {
 }
 
 fn take_turn(key: TraceKey) {
-  turn = store.read_state(database.state(), state => state.traces.next_turn(key)) else return
+  match store.read_state(database.state(), state => state.traces.next_turn(key)) {
+    some(turn) => check_next_slice(key, turn)
+    none => sweep(key)
+  }
+}
+
+fn sweep(key: TraceKey) {
+  database.change(rules.no_caller(), (state, tx) => {
+    tx.allow_when_full()
+    state.traces.sweep(key)
+  })
+}
+
+fn check_next_slice(key: TraceKey, turn: Turn) {
   input = read_input(turn)
   checked = cores.compute(() => {
     slice.check_slice(turn.layout, turn.checker, input, turn.max_violations)

@@ -422,6 +422,28 @@ test "one team's backlog doesn't hold up another's check" {
   })
 }
 
+// ## Deleting
+
+test "a trace that's deleted while it's checked is gone at once, and so in time are its files" {
+  with_server(() => {
+    bench = set_up_bench("ann")
+    (rig, _) = bench.add_rig("rig")
+    path = open_trace(rig)
+    (sent, deleted) = simulate(only: [], () => {
+      expect put_chunk(rig, path, 0, example).status() == 200
+      tasks.all(
+        () => put_chunk(rig, path, 1, example),
+        () => bench.engineer.delete(bench.path + path),
+      )
+    })
+
+    expect sent.status() is 200 | 404 and deleted.status() == 204
+    expect rig.get(path).status() == 404 and bench.engineer.get(bench.path + path).status() == 404
+    expect bench.engineer.get("{bench.path}/traces").int_at("traces.size") == 0
+    expect becomes_true(1m, () => count_files_containing(example) == 0)
+  })
+}
+
 // ## Every route
 
 fn set_up_customer(name: Str) -> Customer {

@@ -2,7 +2,6 @@
 import error
 import json { Json }
 import server/store
-import ./access { Rig }
 import ./core/slice { Problem, Slice }
 
 const max_chunks = 100_000
@@ -23,6 +22,8 @@ pub type Trace {
   pub readonly cycles: Size = 0,
   pub readonly violations: Size = 0,
   pub readonly outcome: Outcome? = none,
+  pub readonly is_deleted: Bool = false,
+  is_swept: Bool = false,
 }
   claim @position.chunk <= @chunks
 
@@ -31,8 +32,8 @@ pub type Trace {
 
 pub Trace is store.Row
 
-pub fn Trace.new(name: Str, rig: Rig, now: Moment) -> Trace {
-  Trace { name, rig_id: rig.id, rig_name: rig.name, opened_at: now }
+pub fn Trace.new(name: Str, rig_id: Str, rig_name: Str, now: Moment) -> Trace {
+  Trace { name, rig_id, rig_name, opened_at: now }
 }
 
 // ## Uploading
@@ -89,7 +90,7 @@ pub fn Trace.finish_upload(edit self, chunks_sent: Size) {
 
 // Chunks are checked as they arrive. The end of the trace takes one more turn.
 pub fn Trace.needs_checking(self) -> Bool {
-  @outcome is none and (@position.chunk < @chunks or @is_uploaded)
+  @outcome is none and not @is_deleted and (@position.chunk < @chunks or @is_uploaded)
 }
 
 // Records a slice of the chunk at `position`, which has `chunk_size` bytes.
@@ -128,6 +129,16 @@ pub fn Trace.require_report(self) {
     fail error.conflict("The check hasn't finished.", code: "not_done")
   }
 }
+
+// ## Removing
+// A trace may have too many chunks and violations for one change, so its turns sweep them away.
+
+pub fn Trace.delete(edit self) { @is_deleted = true }
+
+// A failed trace keeps its record, which says what went wrong.
+pub fn Trace.needs_sweeping(self) -> Bool { @is_deleted or (@has_failed() and not @is_swept) }
+
+pub fn Trace.mark_swept(edit self) { @is_swept = true }
 
 // ## What clients are told
 

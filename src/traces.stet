@@ -15,12 +15,13 @@ import ./violation_view { ViolationView }
 
 const max_traces_per_team = 10_000
 const max_violations_per_trace = 1_000_000
+const rows_per_sweep = 2_000
 
 data TraceIndexes { waiting: store.Index<Text> }
 
 TraceIndexes is store.Indexes<TraceKey, Trace> {
   fn add_keys(edit self, key: TraceKey, row: Trace) {
-    if row.needs_checking() { @waiting.add(key.0) }
+    if row.needs_checking() or row.needs_sweeping() { @waiting.add(key.0) }
   }
 }
 
@@ -40,13 +41,19 @@ pub Traces is store.Tables
 
 pub fn Traces.new() -> Traces { Traces {} }
 
+fn Traces.find(self, team: Str, id: Str) -> Trace {
+  found = error.found(@traces.get((team, id)))
+  if found.is_deleted { fail error.not_found() }
+  found
+}
+
 // ## For rigs
 
 // A rig sees only the traces that it opened.
 pub fn Traces.for_rig(self, rig: Rig, id: Str) -> Trace {
   claim if succeeds { result.rig_id == rig.id }
 
-  found = error.found(@traces.get((rig.team, id)))
+  found = @find(rig.team, id)
   if found.rig_id != rig.id { fail error.not_found() }
   found
 }
@@ -57,7 +64,7 @@ pub fn Traces.open(edit self, edit tx: Tx, rig: Rig, name: Str, layout: Layout) 
   }
 
   id = tx.new_id()
-  opened = Trace(name, rig, tx.now)
+  opened = Trace(name, rig.id, rig.name, tx.now)
   @traces.insert((rig.team, id), opened)
   @layouts.insert((rig.team, id), layout)
   @checkers.insert((rig.team, id), Checker(layout))
@@ -96,13 +103,19 @@ pub fn Traces.finish_upload(edit self, rig: Rig, id: Str, chunks_sent: Size) -> 
 
 // ## For engineers
 
-pub fn Traces.for_engineer(self, engineer: Engineer, id: Str) -> Trace {
-  error.found(@traces.get((engineer.team, id)))
-}
+pub fn Traces.for_engineer(self, engineer: Engineer, id: Str) -> Trace { @find(engineer.team, id) }
 
 // A page of the team's traces, newest first.
 pub fn Traces.list(self, engineer: Engineer, cursor: Str, limit: Int) -> store.Page<TraceView> {
-  @traces.all().under(engineer.team).reversed().page(cursor, limit, ((_, id), row) => row.view(id))
+  @traces.all().under(engineer.team).reversed().page(cursor, limit, ((_, id), row) => {
+    if row.is_deleted { none } else { row.view(id) }
+  })
+}
+
+pub fn Traces.delete(edit self, engineer: Engineer, id: Str) {
+  var unwanted = @for_engineer(engineer, id)
+  unwanted.delete()
+  @traces.put((engineer.team, id), unwanted)
 }
 
 // Fails unless the whole trace has been checked.
@@ -145,6 +158,7 @@ pub data Turn {
   max_violations: Int,
 }
 
+// Returns none if there's nothing to check.
 pub fn Traces.next_turn(self, key: TraceKey) -> Turn? {
   current = try @traces.get(key)
   if not current.needs_checking() { return none }
@@ -186,4 +200,19 @@ pub fn Traces.save_turn(edit self, key: TraceKey, from: Position, checked: Slice
 
   if current.outcome is none { @checkers.put(key, checked.checker) } else { @checkers.remove(key) }
   @traces.put(key, current)
+}
+
+// Removes a batch of what a failed or deleted trace has left behind.
+pub fn Traces.sweep(edit self, key: TraceKey) {
+  var current = @traces.get(key) else return
+  if not current.needs_sweeping() { return }
+
+  chunks = @chunks.remove_range(:under(key), limit: rows_per_sweep)
+  violations = @violations.remove_range(:under(key), limit: rows_per_sweep)
+  if chunks.size == rows_per_sweep or violations.size == rows_per_sweep { return }
+
+  @layouts.remove(key)
+  @checkers.remove(key)
+  current.mark_swept()
+  if current.is_deleted { @traces.remove(key) } else { @traces.put(key, current) }
 }

@@ -1,7 +1,7 @@
 // The routes by which engineers see their team's traces and their reports.
 import json { Json }
 import server/exports
-import server/http { Request, SignedIn }
+import server/http { Request, Response, SignedIn }
 import server/sheets
 import server/verbs { Verbs }
 import ../access
@@ -12,6 +12,7 @@ import ../violation_view { ViolationView }
 pub fn add_routes(edit router: http.Router<Text>) {
   router.read("GET /teams/:team/traces", list)
   router.read("GET /teams/:team/traces/:id", show)
+  router.write("DELETE /teams/:team/traces/:id", delete)
   router.read("GET /teams/:team/traces/:id/violations", violations)
   router.with(
     exports.long,
@@ -35,6 +36,14 @@ fn list(caller: SignedIn<Text>, request: Request, team: Str, paging: Paging) -> 
 fn show(caller: SignedIn<Text>, team: Str, id: Str) -> TraceView {
   state = database.state()
   state.traces.for_engineer(access.engineer(state.teams, caller, team), id).view(id)
+}
+
+fn delete(caller: SignedIn<Text>, request: Request, team: Str, id: Str) -> Response {
+  database.write(request, caller, (state, tx) => {
+    state.traces.delete(access.engineer(state.teams, caller, team), id)
+    tx.allow_when_full()
+    http.empty(204)
+  })
 }
 
 data ViolationList { violations: List<ViolationView>, next: Text? }

@@ -1,0 +1,81 @@
+import ./core/group { Group }
+import ./core/slice { Input }
+
+const key: TraceKey = ("team", "trace")
+const other: TraceKey = ("team", "trace 2")
+
+const one_signal = Layout {
+  signals: ["a"],
+  groups: [Group { name: "g", rule: :one_hot, signals: [0] }],
+}
+
+// Adds a trace whose upload has finished. A fake file can't be read, so `check_all` takes the
+// chunk.
+fn Traces.add_uploaded(edit self, at: TraceKey, chunk: Str) {
+  var uploaded = Trace("t", "rig id", "rig", Moment.epoch())
+  uploaded.add_chunk()
+  uploaded.finish_upload(1)
+  file = attachments.fake_file(chunk)
+  @traces.insert(at, uploaded)
+  @layouts.insert(at, one_signal)
+  @checkers.insert(at, Checker(one_signal))
+  @chunks.insert((at.0, at.1, 0), Chunk { sha256: file.sha256, file })
+}
+
+fn Turn.check(self, chunk: Str) -> Slice {
+  input: Input = if @chunk is none {
+    :end_of_trace
+  } else {
+    :bytes(copy chunk.bytes[@from.offset..])
+  }
+
+  slice.check_slice(@layout, @checker, input, @max_violations)
+}
+
+fn Traces.check_all(edit self, at: TraceKey, chunk: Str) {
+  while @next_turn(at) is some(turn) { @save_turn(at, turn.from, turn.check(chunk)) }
+}
+
+fn Traces.mark_deleted(edit self, at: TraceKey) { expect @traces.update(at, row => row.delete()) }
+
+fn Traces.sweep_all(edit self) {
+  while @waiting().first() is some(at) { @sweep(copy at) }
+}
+
+test "a deleted trace leaves no rows, and takes none of another's" {
+  chunk = "0\n1\n".repeat(4_500)
+  var all = Traces()
+  for at in [key, other] { all.add_uploaded(at, chunk) }
+  all.check_all(other, chunk)
+  if each(true, false) { all.check_all(key, chunk) }
+
+  all.mark_deleted(key)
+  all.sweep_all()
+  expect all.traces.all().keys() == [other] and all.layouts.size() == 1
+  expect all.chunks.size() == 1 and all.checkers.size() == 0 and all.violations.size() == 4_500
+}
+
+test "a failed trace keeps only its record" {
+  chunk = "0\n1\n".repeat(4_500) + "x\n"
+  var all = Traces()
+  all.add_uploaded(key, chunk)
+  all.check_all(key, chunk)
+  all.sweep_all()
+  expect all.traces.get(key)?.outcome == :failed(:bad_line)
+  expect all.layouts.size() + all.chunks.size() + all.checkers.size() + all.violations.size() == 0
+}
+
+test "a turn that's out of date saves nothing" {
+  var all = Traces()
+  all.add_uploaded(key, "0\n")
+  turn = all.next_turn(key) else panic("it has a chunk")
+  if each(true, false) {
+    all.mark_deleted(key)
+  } else {
+    all.save_turn(key, turn.from, turn.check("0\n"))
+  }
+
+  before = all.traces.get(key)
+  all.save_turn(key, turn.from, turn.check("0\n"))
+  expect all.traces.get(key) == before
+}
