@@ -135,6 +135,8 @@ pub fn Trace.require_report(self) {
 
 pub fn Trace.delete(edit self) { @is_deleted = true }
 
+pub fn Trace.is_discarded(self) -> Bool { @is_deleted or @has_failed() }
+
 // A failed trace keeps its record, which says what went wrong.
 pub fn Trace.needs_sweeping(self) -> Bool { @is_deleted or (@has_failed() and not @is_swept) }
 

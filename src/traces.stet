@@ -15,6 +15,7 @@ import ./violation_view { ViolationView }
 
 const max_traces_per_team = 10_000
 const max_violations_per_trace = 1_000_000
+const max_violations_per_team = 50_000_000
 const rows_per_sweep = 2_000
 
 data TraceIndexes { waiting: store.Index<Text> }
@@ -159,17 +160,29 @@ pub data Turn {
 }
 
 // Returns none if there's nothing to check.
-pub fn Traces.next_turn(self, key: TraceKey) -> Turn? {
+pub fn Traces.next_turn(self, key: TraceKey, team_quota: Int = max_violations_per_team) -> Turn? {
   current = try @traces.get(key)
   if not current.needs_checking() { return none }
 
+  // A team has one turn at a time, so nothing else can take this room meanwhile.
+  room = team_quota - @violations_kept_by(key.0)
   Turn {
     from: current.position,
     chunk: @unchecked_file(key, current),
     layout: @layouts.get(key) else panic("a trace has a layout"),
     checker: @checkers.get(key) else panic("a trace has a checker until its check ends"),
-    max_violations: max_violations_per_trace,
+    max_violations: min(max_violations_per_trace, current.violations + room),
   }
+}
+
+fn Traces.violations_kept_by(self, team: Str) -> Int {
+  var total = 0
+  for row in @traces.all().under(team) {
+    kept = row.value()
+    if not kept.is_discarded() { total += kept.violations }
+  }
+
+  total
 }
 
 fn Traces.unchecked_file(self, key: TraceKey, of: Trace) -> attachments.File? {

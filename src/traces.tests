@@ -1,5 +1,6 @@
 import ./core/group { Group }
 import ./core/slice { Input }
+import ./trace { Outcome }
 
 const key: TraceKey = ("team", "trace")
 const other: TraceKey = ("team", "trace 2")
@@ -32,8 +33,13 @@ fn Turn.check(self, chunk: Str) -> Slice {
   slice.check_slice(@layout, @checker, input, @max_violations)
 }
 
-fn Traces.check_all(edit self, at: TraceKey, chunk: Str) {
-  while @next_turn(at) is some(turn) { @save_turn(at, turn.from, turn.check(chunk)) }
+fn Traces.check_all(
+  edit self,
+  at: TraceKey,
+  chunk: Str,
+  team_quota: Int = max_violations_per_team,
+) {
+  while @next_turn(at, team_quota) is some(turn) { @save_turn(at, turn.from, turn.check(chunk)) }
 }
 
 fn Traces.mark_deleted(edit self, at: TraceKey) { expect @traces.update(at, row => row.delete()) }
@@ -78,4 +84,22 @@ test "a turn that's out of date saves nothing" {
   before = all.traces.get(key)
   all.save_turn(key, turn.from, turn.check("0\n"))
   expect all.traces.get(key) == before
+}
+
+test "a team's quota of violations counts only its own traces that have a report to come" {
+  var all = Traces()
+  for (team, id, chunk, expected) in [
+    ("team", "two", "0\n1\n0\n", Outcome.done),
+    ("team", "two more", "0\n1\n0\n", :failed(:too_many_violations)),
+    ("team", "one more", "0\n", :done),
+    ("team", "clean", "1\n", :done),
+    ("other team", "two", "0\n1\n0\n", :done),
+  ] {
+    all.add_uploaded((team, id), chunk)
+    all.check_all((team, id), chunk, team_quota: 3)
+    expect all.traces.get((team, id))?.outcome == expected
+  }
+
+  all.mark_deleted(("team", "two"))
+  expect all.violations_kept_by("team") == 1
 }
