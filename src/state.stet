@@ -14,7 +14,8 @@ pub State is saved_state.Stored {
   keeps_files = true
 
   fn rules(before: State, after: State, edit tx: Tx) {
-    State { teams, traces: _ } = after  // A new part won't compile until it's listed here.
+    State { teams, traces } = after  // A new part won't compile until it's listed here.
     teams.check_rules(before.teams, edit tx)
+    traces.check_rules(before.traces, edit tx)
   }
 }

@@ -121,6 +121,8 @@ fn Trace.record_findings(edit self, checked: Slice) {
 }
 
 // Until the end, a run may still grow, and a later line may be bad.
+pub fn Trace.has_report(self) -> Bool { @outcome is some(:done) and not @is_deleted }
+
 pub fn Trace.require_report(self) {
   claim succeeds == (@outcome is some(:done))
 

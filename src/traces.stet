@@ -42,6 +42,23 @@ pub Traces is store.Tables
 
 pub fn Traces.new() -> Traces { Traces {} }
 
+pub fn Traces.check_rules(self, before: Traces, edit tx: Tx) {
+  report_is_final = @violations.all_changes(before.violations, ((team, id, _, _), _, _) => {
+    not (before.traces.get((team, id)) is some(earlier) and earlier.has_report())
+  })
+
+  tx.guard_rule("a finished report never changes", report_is_final)
+
+  nothing_unchecked_is_lost = @chunks.all_changes(
+    before.chunks,
+    ((team, id, number), earlier, _) => {
+      owner = @traces.get((team, id)) else return true
+      earlier is none or number < owner.position.chunk or owner.is_discarded()
+    },
+  )
+  tx.guard_rule("a chunk is kept as it came until it's been checked", nothing_unchecked_is_lost)
+}
+
 fn Traces.find(self, team: Str, id: Str) -> Trace {
   found = error.found(@traces.get((team, id)))
   if found.is_deleted { fail error.not_found() }

@@ -1,3 +1,4 @@
+import server/saved_state
 import ./core/group { Group }
 import ./core/slice { Input }
 import ./trace { Outcome }
@@ -102,4 +103,33 @@ test "a team's quota of violations counts only its own traces that have a report
 
   all.mark_deleted(("team", "two"))
   expect all.violations_kept_by("team") == 1
+}
+
+// ## The rules
+// The code never breaks these, so nothing else would notice if one were weakened.
+
+fn is_allowed(before: Traces, make_edit: fn(edit Traces)) -> Bool {
+  var after = copy before, tx = saved_state.fake_tx("", Moment.epoch())
+  make_edit(edit after)
+  after.check_rules(before, edit tx)
+  tx.broken_rule is none
+}
+
+test "a finished report can't gain or lose a violation, until its trace is deleted" {
+  var all = Traces()
+  all.add_uploaded(key, "0\n1\n")
+  all.check_all(key, "0\n1\n")
+  invented = Run { first: 1, last: 1, witness: 1, fault: :none_high }
+  expect not is_allowed(all, after => after.violations.put((key.0, key.1, 1, 0), invented))
+  expect not is_allowed(all, after => after.violations.remove((key.0, key.1, 0, 0)))
+
+  all.mark_deleted(key)
+  expect is_allowed(all, after => after.sweep(key))
+}
+
+test "a chunk can't be dropped before it's checked" {
+  var all = Traces()
+  all.add_uploaded(key, "0\n")
+  expect not is_allowed(all, after => after.chunks.remove((key.0, key.1, 0)))
+  expect is_allowed(all, after => after.check_all(key, "0\n"))
 }
