@@ -354,7 +354,7 @@ test "there's no report while a trace is unfinished, or once it has failed" {
 fn Bench.download(self, path: Str) -> List<List<Text>> {
   reply = @engineer.get("{@path}{path}/violations.csv")
   expect reply.header("content-type") == "text/csv; charset=utf-8"
-  csv.rows(reply.body.trim_prefix("\u{feff}"), ',')
+  csv.rows(reply.body.strip_prefix("\u{feff}") else panic("no byte-order mark"), ',')
 }
 
 test "the spreadsheet has a header, and a row for each violation" {
@@ -370,6 +370,17 @@ test "the spreadsheet has a header, and a row for each violation" {
       "grant|mutex|1|3|1|both_high|gnt0 gnt1",
       "state|one_hot|5|5|5|none_high|idle run halt",
     ]
+  })
+}
+
+test "a spreadsheet of several batches has every violation once" {
+  with_server(() => {
+    bench = set_up_bench("ann")
+    (rig, _) = bench.add_rig("rig")
+    path = upload(rig, ["00000\n10000\n".repeat(5_001)])
+    _ = outcome(rig, path)
+    first_cycles = bench.download(path)[1..].map(row => row[2])
+    expect first_cycles == List.filled_by(5_001, i => "{2 * i}")
   })
 }
 

@@ -2,7 +2,6 @@
 import error
 import server/attachments
 import server/saved_state { Tx }
-import server/sheets
 import server/store
 import ./access { Engineer, Rig }
 import ./core/checker { Checker }
@@ -137,11 +136,6 @@ pub fn Traces.delete(edit self, engineer: Engineer, id: Str) {
 }
 
 // Fails unless the whole trace has been checked.
-fn Traces.report_layout(self, engineer: Engineer, id: Str) -> Layout {
-  @for_engineer(engineer, id).require_report()
-  @layouts.get((engineer.team, id)) else panic("a trace has a layout")
-}
-
 pub fn Traces.report_page(
   self,
   engineer: Engineer,
@@ -149,16 +143,10 @@ pub fn Traces.report_page(
   cursor: Str,
   limit: Int,
 ) -> store.Page<ViolationView> {
-  layout = @report_layout(engineer, id)
+  @for_engineer(engineer, id).require_report()
+  layout = @layouts.get((engineer.team, id)) else panic("a trace has a layout")
   rows = @violations.all().under((engineer.team, id))
   rows.page(cursor, limit, ((_, _, _, group), run) => ViolationView(layout, group, run))
-}
-
-pub fn Traces.export_report(self, engineer: Engineer, id: Str, edit rows: sheets.Rows) {
-  layout = @report_layout(engineer, id)
-  rows.of(@violations.all().under((engineer.team, id)), ((_, _, _, group), run, sheet) => {
-    ViolationView(layout, group, run).write_cells(edit sheet)
-  })
 }
 
 // ## For the background checks

@@ -44,10 +44,11 @@ pub fn new_sheet() -> csv.Writer {
   sheet
 }
 
-pub fn ViolationView.write_cells(self, edit sheet: csv.Writer) {
+pub fn ViolationView.write_row(self, edit sheet: csv.Writer) {
   sheet.write_cell(@group)
   sheet.write_cell(@rule.name)
   for cycle in [@first_cycle, @last_cycle, @witness.cycle] { sheet.write_cell("{cycle}") }
   sheet.write_cell(@witness.kind.name)
   sheet.write_cell(@witness.signals.join(" "))
+  sheet.end_row()
 }

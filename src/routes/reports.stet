@@ -1,8 +1,8 @@
 // The routes by which engineers see their team's traces and their reports.
 import json { Json }
-import server/exports
 import server/http { Request, Response, SignedIn }
 import server/sheets
+import server/store
 import server/verbs { Verbs }
 import ../access
 import ../state { database }
@@ -14,10 +14,7 @@ pub fn add_routes(edit router: http.Router<Text>) {
   router.read("GET /teams/:team/traces/:id", show)
   router.write("DELETE /teams/:team/traces/:id", delete)
   router.read("GET /teams/:team/traces/:id/violations", violations)
-  router.with(
-    exports.long,
-    group => group.stream("GET /teams/:team/traces/:id/violations.csv", download),
-  )
+  router.stream("GET /teams/:team/traces/:id/violations.csv", download)
 }
 
 type PageSize = Int where 1 <= it <= 1_000
@@ -56,24 +53,38 @@ fn violations(
   id: Str,
   paging: Paging,
 ) -> ViolationList {
-  database.read(request, state => {
-    engineer = access.engineer(state.teams, caller, team)
-    page = state.traces.report_page(engineer, id, paging.from, paging.limit)
-    ViolationList { violations: page.items, next: page.next }
+  page = read_page(caller, request, team, id, paging.from, paging.limit)
+  ViolationList { violations: page.items, next: page.next }
+}
+
+const rows_per_batch = 5_000
+
+// Where witnesses are whole groups, a sheet can be far larger than its trace, so it isn't spooled
+// to the disk. A report never changes, so its batches fit together. If the trace is deleted or the
+// engineer is removed meanwhile, the response breaks off, which the client can tell from its end.
+fn download(caller: SignedIn<Text>, edit out: http.Stream, request: Request, team: Str, id: Str) {
+  head = http.bytes(200, sheets.content_type, []).as_attachment("violations.csv")
+  out.send_with(head, to => {
+    var sheet = violation_view.new_sheet(), cursor = ""
+    to.add("\u{feff}")  // Excel needs this mark to read UTF-8.
+    loop {
+      page = read_page(caller, request, team, id, cursor, rows_per_batch)
+      for violation in page.items { violation.write_row(edit sheet) }
+      to.add(sheet.take_text())
+      cursor = page.next else break
+    }
   })
 }
 
-fn download(caller: SignedIn<Text>, edit out: http.Stream, team: Str, id: Str) {
-  sheets.send(
-    database.upload_folder().path,
-    caller.id,
-    exports.File { name: "violations.csv" },
-    violation_view.new_sheet(),
-    database.state(),
-    (state, rows) => {
-      state.traces.export_report(access.engineer(state.teams, caller, team), id, edit rows)
-    },
-    () => database.state().teams.has_engineer(team, caller.id),
-    edit out,
-  )
+fn read_page(
+  caller: SignedIn<Text>,
+  request: Request,
+  team: Str,
+  id: Str,
+  cursor: Str,
+  limit: Int,
+) -> store.Page<ViolationView> {
+  database.read(request, state => {
+    state.traces.report_page(access.engineer(state.teams, caller, team), id, cursor, limit)
+  })
 }
