@@ -1,13 +1,20 @@
-// A short check of the built server, on real sockets and files.
+// Runs the largest inputs through the built server, on real sockets and files.
 import exec
 import json { Json }
 import settings
+import tasks
 import unix
 import web
 
 data Login is Json { name: Text, password: Text }
 data Joined is Json { token: Text }
+data Named is Json { name: Text }
 data Made is Json { id: Text }
+data NewRig is Json { key: Text }
+data Group is Json { name: Text, rule: Text, signals: List<Text> }
+data NewTrace is Json { name: Text, signals: List<Text>, groups: List<Group> }
+data Finish is Json { chunks: Int }
+data Trace is Json { status: Text, cycles: Int, violations: Int, problem: Text? }
 
 // Starts the server, and waits until it says that it's ready.
 fn start() -> exec.Child {
@@ -18,17 +25,95 @@ fn start() -> exec.Child {
   server
 }
 
-fn main() {
-  url = settings.url("URL") else panic("URL isn't set")
-  var api = web.Client { site: web.site(url) }, server = start()
-  login = Login { name: "ann", password: "a long password" }
-  token = api.post_json<Joined>("/join", json.encode(login)).token
-  api.auth = web.bearer_from_secret(copy token, url)
+data Team { id: Text, engineer: web.Client, rig: web.Client }
 
-  // The session is really on the disk.
+fn set_up_team(name: Str) -> Team {
+  url = settings.url("URL") else panic("URL isn't set")
+  guest = web.Client { site: web.site(url), timeout: 2m }
+  login = json.encode(Login { name, password: "a long password" })
+  token = guest.post_json<Joined>("/join", login).token
+  engineer = web.Client { ..copy guest, auth: web.bearer_from_secret(copy token, url) }
+  id = engineer.post_json<Made>("/teams", json.encode(Named { name })).id
+  key = engineer.post_json<NewRig>("/teams/{id}/rigs", json.encode(Named { name })).key
+  Team { id, engineer, rig: web.Client { ..guest, auth: web.bearer_from_secret(copy key, url) } }
+}
+
+// A trace whose one-hot groups each have its first three signals.
+fn new_trace(signal_count: Size, group_count: Size) -> NewTrace {
+  signals = List.filled_by(signal_count, at => "s{at}")
+  groups = List.filled_by(group_count, at => Group {
+    name: "g{at}",
+    rule: "one_hot",
+    signals: signals[..3],
+  })
+
+  NewTrace { name: "t", signals, groups }
+}
+
+// Uploads a trace as one chunk, and returns its id.
+fn Team.upload(self, new: NewTrace, chunk: Str) -> Text {
+  id = @rig.post_json<Made>("/traces", json.encode(new)).id
+  _ = @rig.request("/traces/{id}/chunks/0", web.Request {
+    method: "PUT",
+    body: :bytes("text/plain", chunk),
+  })
+
+  _ = @rig.post_json<Trace>("/traces/{id}/finish", json.encode(Finish { chunks: 1 }))
+  id
+}
+
+fn Team.trace(self, id: Str) -> Trace { @rig.get_json<Trace>("/traces/{id}") }
+
+fn Team.expect_outcome(self, id: Str, expected: Trace) {
+  for _ in 0..6_000 {
+    now = @trace(id)
+    if now == expected { return }
+    if now.status != "checking" { panic("expected {expected}, but got {now}") }
+    _ = tasks.sleep(20ms)
+  }
+
+  panic("the check didn't end")
+}
+
+fn done(cycles: Int, violations: Int) -> Trace {
+  Trace { status: "done", cycles, violations, problem: none }
+}
+
+fn main() {
+  var server = start()
+  (big, small) = (set_up_team("big"), set_up_team("small"))
+
+  // The largest chunk, and then the most signals and groups.
+  big.expect_outcome(big.upload(new_trace(3, 1), "010\n".repeat(16 << 20)), done(16 << 20, 0))
+  wide = big.upload(new_trace(10_000, 1_000), "{"1".repeat(10_000)}\n".repeat(500))
+  big.expect_outcome(wide, done(500, 1_000))
+
+  // The most violations. They don't hold up another team, and the check survives a kill.
+  noisy = big.upload(new_trace(3, 1), "010\n000\n".repeat(1_000_000))
+  small.expect_outcome(small.upload(new_trace(3, 1), "110\n"), done(1, 1))
+  if big.trace(noisy).status != "checking" { panic("the small check waited for the big one") }
   _ = exec.stop(server, :kill, 0s)
   server = start()
-  _ = api.post_json<Made>("/teams", json.object().put("name", "cpu").finish())
+  big.expect_outcome(noisy, done(2_000_000, 1_000_000))
+
+  request = web.Request { max_body: 100 << 20 }
+  sheet = big.engineer.request("/teams/{big.id}/traces/{noisy}/violations.csv", request).body
+  if sheet.count(byte => byte == '\n') != 1_000_001 { panic("the spreadsheet isn't whole") }
+
+  // One violation too many.
+  over = big.upload(new_trace(3, 1), "010\n000\n".repeat(1_000_001))
+  big.expect_outcome(over, Trace {
+    status: "failed",
+    cycles: 2_000_002,
+    violations: 1_000_001,
+    problem: "too_many_violations",
+  })
+
+  // The most traces.
+  tiny = json.encode(new_trace(3, 1))
+  tasks.each_index(9_999, max_tasks: 16, _ => { _ = small.rig.post_json<Made>("/traces", tiny) })
+  refused = small.rig.send("/traces", web.Request { method: "POST", body: :json(tiny) })
+  if refused.status() != some(409) { panic("a team can keep too many traces") }
 
   // On Windows, :term is a kill.
   stopped = exec.stop(server, :term, 10s)
