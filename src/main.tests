@@ -8,6 +8,7 @@ import server/scenarios {
   Reply, TestClient, anonymous, as_user, becomes_true, count_files_containing,
   count_writes_containing, kill, set_disk_fault, start, wait,
 }
+import server/two_worlds
 
 with scenarios
 
@@ -493,4 +494,16 @@ test "each route keeps teams apart" {
 
 test "no sequence of requests breaks a rule or gets a 500" (seed: request_search.Seed) {
   request_search.run(with_server, seed, set_up_customer)
+}
+
+test "nobody outside a team can tell that it has a trace" {
+  two_worlds.run(with_server, worlds => {
+    (bench, stranger) = (set_up_bench("ann"), set_up_bench("bo"))
+    ((rig, _), (strange_rig, _)) = (bench.add_rig("rig"), stranger.add_rig("strange rig"))
+    _ = worlds.secretly(
+      owner: bench.engineer,
+      outsiders: [stranger.engineer, strange_rig, anonymous()],
+      () => outcome(rig, upload(rig, [example])),
+    )
+  })
 }

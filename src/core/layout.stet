@@ -32,6 +32,11 @@ pub type Mistake =
   | repeated_member(group: Int, member: Int)
 
 pub fn Layout.new(signals: SignalNames, named_groups: NamedGroups) -> Layout {
+  // A signal that was listed twice would be reported as high together with itself.
+  claim if succeeds {
+    every each in result.groups { group.has_no_repeats(each.signals) }
+  }
+
   var positions = Map<Text, Size>()
   for position, name in signals {
     if positions.has(name) { fail Mistake.repeated_signal(position) }
@@ -50,7 +55,6 @@ pub fn Layout.new(signals: SignalNames, named_groups: NamedGroups) -> Layout {
 }
 
 fn find_members(positions: Map<Text, Size>, names: [SignalName], group_at: Int) -> List<Size> {
-  // A signal that was listed twice would be reported as high together with itself.
   claim if succeeds { group.has_no_repeats(result) }
 
   var members = List<Size>(), seen = Set<Size>()
