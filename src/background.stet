@@ -6,7 +6,6 @@ import tasks
 import server/blobs
 import server/rules
 import server/store
-import server/tenancy
 import server/work_queue
 import ./core/rota { Rota, TraceKey }
 import ./core/slice { Input }
@@ -48,9 +47,11 @@ fn run_rounds() {
 }
 
 fn try_turn(key: TraceKey) -> Bool {
-  (team, id) = key
-  tenancy.with_tenant(team, () => work_queue.call(Turns, key)) catch e {
-    if not tasks.is_canceled() { Log.line("the check of trace {id} will be tried again: {e}") }
+  work_queue.call(Turns, key) catch e {
+    if not tasks.is_canceled() {
+      Log.line("the check of trace {key.1} will be tried again: {e}")
+    }
+
     return false
   }
 
