@@ -3,12 +3,11 @@
 import cores
 import error
 import tasks
-import server/blobs
 import server/rules
 import server/store
 import server/work_queue
 import ./core/rota { Rota, TraceKey }
-import ./core/slice { Input }
+import ./core/slice
 import ./state { database }
 import ./traces { Turn }
 
@@ -73,24 +72,9 @@ fn sweep(key: TraceKey) {
 }
 
 fn check_next_slice(key: TraceKey, turn: Turn) {
-  input = read_input(turn)
   checked = cores.compute(() => {
-    slice.check_slice(turn.layout, turn.checker, input, turn.max_violations)
+    slice.check_slice(turn.layout, turn.checker, turn.input, turn.max_violations)
   }) else fail error.unavailable("the check was canceled")
 
   database.change(rules.no_caller(), (state, _) => state.traces.save_turn(key, turn.from, checked))
-}
-
-fn read_input(turn: Turn) -> Input {
-  file = turn.chunk else return :end_of_trace
-  upto = min(turn.from.offset + slice.max_bytes, file.blob.size)
-  var bytes = List<u8>()
-  blobs.read(
-    database.upload_folder(),
-    file.blob,
-    turn.from.offset,
-    upto,
-    part => bytes.extend(part),
-  )
-  :bytes(bytes)
 }

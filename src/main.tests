@@ -6,7 +6,7 @@ import server/access_test { Customer }
 import server/request_search
 import server/scenarios {
   Reply, TestClient, anonymous, as_user, becomes_true, count_files_containing,
-  count_writes_containing, kill, set_disk_fault, start, wait,
+  count_writes_containing, day, kill, set_disk_fault, start, wait,
 }
 import server/two_worlds
 
@@ -237,7 +237,7 @@ test "of two different chunks sent at once with one number, only one is taken" {
 
 // ## Checks
 
-test "chunks are checked as they arrive, and their files then go" {
+test "chunks are checked as they arrive, and are then erased" {
   with_server(() => {
     (rig, _) = set_up_bench("ann").add_rig("rig")
     path = open_trace(rig)
@@ -246,7 +246,8 @@ test "chunks are checked as they arrive, and their files then go" {
     expect becomes_true(1s, () => rig.get(path).int_at("violations") == 2)
     expect rig.get(path).text_at("status") == "uploading"
     expect count_writes_containing(chunk) > 0
-    expect becomes_true(1m, () => count_files_containing(chunk) == 0)
+    wait(day)
+    expect count_files_containing(chunk) == 0
 
     expect put_chunk(rig, path, 0, chunk).status() == 200
     expect put_chunk(rig, path, 1, "00").status() == 200 and finish(rig, path, 2).status() == 202
@@ -436,7 +437,7 @@ test "one team's backlog doesn't hold up another's check" {
 
 // ## Deleting
 
-test "a trace that's deleted while it's checked is gone at once, and so in time are its files" {
+test "a trace that's deleted while it's checked is gone at once, and is then erased" {
   with_server(() => {
     bench = set_up_bench("ann")
     (rig, _) = bench.add_rig("rig")
@@ -452,7 +453,8 @@ test "a trace that's deleted while it's checked is gone at once, and so in time 
     expect sent.status() is 200 | 404 and deleted.status() == 204
     expect rig.get(path).status() == 404 and bench.engineer.get(bench.path + path).status() == 404
     expect bench.engineer.get("{bench.path}/traces").int_at("traces.size") == 0
-    expect becomes_true(1m, () => count_files_containing(example) == 0)
+    wait(day, jumps: 10)
+    expect count_files_containing(example) == 0
   })
 }
 
@@ -497,6 +499,7 @@ test "no sequence of requests breaks a rule or gets a 500" (seed: request_search
 }
 
 test "nobody outside a team can tell that it has a trace" {
+  set_time_limit(5m)
   two_worlds.run(with_server, worlds => {
     (bench, stranger) = (set_up_bench("ann"), set_up_bench("bo"))
     ((rig, _), (strange_rig, _)) = (bench.add_rig("rig"), stranger.add_rig("strange rig"))

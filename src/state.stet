@@ -11,7 +11,6 @@ pub const database = saved_state.Database<State>.new()
 
 pub State is saved_state.Stored {
   keeps_members = true
-  keeps_files = true
 
   fn rules(before: State, after: State, edit tx: Tx) {
     State { teams, traces } = after  // A new part won't compile until it's listed here.

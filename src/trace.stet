@@ -6,9 +6,6 @@ import ./core/slice { Problem, Slice }
 
 const max_chunks = 100_000
 
-// The next byte to check.
-pub data Position { chunk: Size = 0, offset: Size = 0 }
-
 pub type Outcome = done | failed(Problem)
 
 pub type Trace {
@@ -17,18 +14,19 @@ pub type Trace {
   pub readonly rig_name: Text,
   pub readonly opened_at: Moment,
   pub readonly chunks: Size = 0,
+  pub readonly bytes_received: Size = 0,
   pub readonly is_uploaded: Bool = false,
-  pub readonly position: Position = Position {},
+  pub readonly bytes_checked: Size = 0,
   pub readonly cycles: Size = 0,
   pub readonly violations: Size = 0,
   pub readonly outcome: Outcome? = none,
   pub readonly is_deleted: Bool = false,
   is_swept: Bool = false,
 }
-  claim @position.chunk <= @chunks
+  claim @bytes_checked <= @bytes_received
 
-  // There's no report until the rig has sent every chunk, and each has been checked.
-  claim if @outcome is some(:done) { @is_uploaded and @position.chunk == @chunks }
+  // There's no report until the rig has sent every chunk, and every byte has been checked.
+  claim if @outcome is some(:done) { @is_uploaded and @bytes_checked == @bytes_received }
 
 pub Trace is store.Row
 
@@ -67,9 +65,10 @@ pub fn Trace.check_chunk(self, number: Size) {
   }
 }
 
-pub fn Trace.add_chunk(edit self) {
+pub fn Trace.add_chunk(edit self, size: Size) {
   @check_chunk(@chunks)
   @chunks += 1
+  @bytes_received += size
 }
 
 // The rig says how many chunks it sent, so that a trace whose last one was lost can't pass as
@@ -90,25 +89,18 @@ pub fn Trace.finish_upload(edit self, chunks_sent: Size) {
 
 // Chunks are checked as they arrive. The end of the trace takes one more turn.
 pub fn Trace.needs_checking(self) -> Bool {
-  @outcome is none and not @is_deleted and (@position.chunk < @chunks or @is_uploaded)
+  @outcome is none and not @is_deleted and (@bytes_checked < @bytes_received or @is_uploaded)
 }
 
-// Records a slice of the chunk at `position`, which has `chunk_size` bytes.
-pub fn Trace.record_slice(edit self, checked: Slice, chunk_size: Size) {
-  require @outcome is none and @position.chunk < @chunks
+pub fn Trace.record_slice(edit self, checked: Slice) {
+  require @outcome is none and checked.bytes_read <= @bytes_received - @bytes_checked
 
-  offset = @position.offset + checked.bytes_read
-  @position = if offset < chunk_size {
-    Position { chunk: @position.chunk, offset }
-  } else {
-    Position { chunk: @position.chunk + 1 }
-  }
-
+  @bytes_checked += checked.bytes_read
   @record_findings(checked)
 }
 
 pub fn Trace.record_end(edit self, checked: Slice) {
-  require @outcome is none and @position.chunk == @chunks and @is_uploaded
+  require @outcome is none and @bytes_checked == @bytes_received and @is_uploaded
 
   @record_findings(checked)
   if @outcome is none { @outcome = :done }
@@ -120,9 +112,9 @@ fn Trace.record_findings(edit self, checked: Slice) {
   if checked.problem is some(problem) { @outcome = :failed(problem) }
 }
 
-// Until the end, a run may still grow, and a later line may be bad.
 pub fn Trace.has_report(self) -> Bool { @outcome is some(:done) and not @is_deleted }
 
+// Until the end, a run may still grow, and a later line may be bad.
 pub fn Trace.require_report(self) {
   claim succeeds == (@outcome is some(:done))
 
@@ -161,7 +153,7 @@ pub data TraceView is Json {
 }
 
 pub fn Trace.view(self, id: Str) -> TraceView {
-  claim if result.status is :done { @is_uploaded and @position.chunk == @chunks }
+  claim if result.status is :done { @is_uploaded and @bytes_checked == @bytes_received }
 
   status: Status = match @outcome {
     none => if @is_uploaded { :checking } else { :uploading }

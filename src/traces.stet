@@ -1,6 +1,6 @@
 // The stored traces. Every key begins with a team's id and a trace's.
 import error
-import server/attachments
+import sha256
 import server/saved_state { Tx }
 import server/store
 import ./access { Engineer, Rig }
@@ -8,13 +8,18 @@ import ./core/checker { Checker }
 import ./core/layout { Layout }
 import ./core/rota { TraceKey }
 import ./core/runs { Run }
-import ./core/slice { Slice }
-import ./trace { Position, Trace, TraceView }
+import ./core/slice { Input, Slice }
+import ./trace { Trace, TraceView }
 import ./violation_view { ViolationView }
 
 const max_traces_per_team = 10_000
 const max_violations_per_trace = 1_000_000
 const max_violations_per_team = 50_000_000
+const max_unchecked_bytes_per_team = 1 << 30
+
+// A turn checks at most one piece.
+const piece_bytes = 512 << 10
+const pieces_per_sweep = 8
 const rows_per_sweep = 2_000
 
 data TraceIndexes { waiting: store.Index<Text> }
@@ -25,13 +30,18 @@ TraceIndexes is store.Indexes<TraceKey, Trace> {
   }
 }
 
-// The file goes once it's been checked. The hash stays, to tell a retry from a different chunk.
-data Chunk { sha256: Text, file: attachments.File? }
+// Hashing a chunk takes a while, so it's done before the change that saves it.
+pub type Chunk { bytes: [u8], hash: [u8; 32] }
+
+pub fn Chunk.new(bytes: [u8]) -> Chunk { Chunk { bytes, hash: sha256.sha256(bytes) } }
 
 pub type Traces {
   traces: store.Table<TraceKey, Trace, store.InMemory, TraceIndexes> = store.Table(),
   layouts: store.Table<TraceKey, Layout, store.OnDisk> = store.Table(),
-  chunks: store.Table<(Text, Text, Int), Chunk, store.OnDisk> = store.Table(),  // by number
+  // By the chunk's number. They tell a retry from a different chunk.
+  chunk_hashes: store.Table<(Text, Text, Int), [u8; 32], store.OnDisk> = store.Table(),
+  // The bytes that haven't been checked yet, by where in the trace each piece ends.
+  pieces: store.Table<(Text, Text, Int), List<u8>, store.OnDisk> = store.Table(),
   checkers: store.Table<TraceKey, Checker, store.OnDisk> = store.Table(),
   // By first cycle and then group, which is a report's order.
   violations: store.Table<(Text, Text, Int, Int), Run, store.OnDisk> = store.Table(),
@@ -48,13 +58,11 @@ pub fn Traces.check_rules(self, before: Traces, edit tx: Tx) {
 
   tx.guard_rule("a finished report never changes", report_is_final)
 
-  nothing_unchecked_is_lost = @chunks.all_changes(
-    before.chunks,
-    ((team, id, number), earlier, _) => {
-      owner = @traces.get((team, id)) else return true
-      earlier is none or number < owner.position.chunk or owner.is_discarded()
-    },
-  )
+  nothing_unchecked_is_lost = @pieces.all_changes(before.pieces, ((team, id, end), earlier, _) => {
+    owner = @traces.get((team, id)) else return true
+    earlier is none or end <= owner.bytes_checked or owner.is_discarded()
+  })
+
   tx.guard_rule("a chunk is kept as it came until it's been checked", nothing_unchecked_is_lost)
 }
 
@@ -62,6 +70,17 @@ fn Traces.find(self, team: Str, id: Str) -> Trace {
   found = error.found(@traces.get((team, id)))
   if found.is_deleted { fail error.not_found() }
   found
+}
+
+// Adds up an amount over the team's traces, for a quota. Those that are being swept don't count.
+fn Traces.total_kept_by(self, team: Str, amount: fn(Trace) -> Int) -> Int {
+  var total = 0
+  for row in @traces.all().under(team) {
+    kept = row.value()
+    if not kept.is_discarded() { total += amount(kept) }
+  }
+
+  total
 }
 
 // ## For rigs
@@ -88,27 +107,42 @@ pub fn Traces.open(edit self, edit tx: Tx, rig: Rig, name: Str, layout: Layout) 
   opened.view(id)
 }
 
-pub fn Traces.add_chunk(
-  edit self,
-  rig: Rig,
-  id: Str,
-  number: Size,
-  file: attachments.File,
-) -> TraceView {
-  var uploading = @for_rig(rig, id)
+pub fn Traces.add_chunk(edit self, rig: Rig, id: Str, number: Size, chunk: Chunk) -> TraceView {
+  uploading = @for_rig(rig, id)
   uploading.check_chunk(number)
   if number < uploading.chunks {
-    earlier = @chunks.get((rig.team, id, number)) else panic("a chunk's hash is kept")
-    if earlier.sha256 != file.sha256 {
+    hash = @chunk_hashes.get((rig.team, id, number)) else panic("a chunk's hash is kept")
+    if hash != chunk.hash {
       fail error.conflict("That chunk has arrived with other contents.", code: "chunk_differs")
     }
   } else {
-    uploading.add_chunk()
-    @traces.put((rig.team, id), uploading)
-    @chunks.insert((rig.team, id, number), Chunk { sha256: file.sha256, file })
+    @append((rig.team, id), chunk)
   }
 
-  uploading.view(id)
+  @for_rig(rig, id).view(id)
+}
+
+fn Traces.append(
+  edit self,
+  key: TraceKey,
+  chunk: Chunk,
+  team_quota: Int = max_unchecked_bytes_per_team,
+) {
+  (team, id) = key
+  if @total_kept_by(team, kept => kept.bytes_received - kept.bytes_checked) + chunk.bytes.size
+      > team_quota {
+    fail error.new(429, "The team's checks are behind. Send it again later.", code: "backlog_full")
+  }
+
+  var uploading = @find(team, id), end: Int = uploading.bytes_received
+  @chunk_hashes.insert((team, id, uploading.chunks), chunk.hash)
+  for piece in chunk.bytes.chunks(piece_bytes) {
+    end += piece.size
+    @pieces.insert((team, id, end), piece)
+  }
+
+  uploading.add_chunk(chunk.bytes.size)
+  @traces.put(key, uploading)
 }
 
 pub fn Traces.finish_upload(edit self, rig: Rig, id: Str, chunks_sent: Size) -> TraceView {
@@ -155,14 +189,8 @@ pub fn Traces.report_page(
 // The traces that need a turn.
 pub fn Traces.waiting(self) -> List<TraceKey> { @traces.all_by(it => it.waiting).keys() }
 
-// What one turn starts from. There's no `chunk` at the end of the trace.
-pub data Turn {
-  from: Position,
-  chunk: attachments.File?,
-  layout: Layout,
-  checker: Checker,
-  max_violations: Int,
-}
+// What one turn starts from. `from` is how many of the trace's bytes have been checked.
+pub data Turn { from: Size, input: Input, layout: Layout, checker: Checker, max_violations: Int }
 
 // Returns none if there's nothing to check.
 pub fn Traces.next_turn(self, key: TraceKey, team_quota: Int = max_violations_per_team) -> Turn? {
@@ -170,44 +198,33 @@ pub fn Traces.next_turn(self, key: TraceKey, team_quota: Int = max_violations_pe
   if not current.needs_checking() { return none }
 
   // A team has one turn at a time, so nothing else can take this room meanwhile.
-  room = team_quota - @violations_kept_by(key.0)
+  room = team_quota - @total_kept_by(key.0, kept => kept.violations)
   Turn {
-    from: current.position,
-    chunk: @unchecked_file(key, current),
+    from: current.bytes_checked,
+    input: @next_input(key, current),
     layout: @layouts.get(key) else panic("a trace has a layout"),
     checker: @checkers.get(key) else panic("a trace has a checker until its check ends"),
     max_violations: min(max_violations_per_trace, current.violations + room),
   }
 }
 
-fn Traces.violations_kept_by(self, team: Str) -> Int {
-  var total = 0
-  for row in @traces.all().under(team) {
-    kept = row.value()
-    if not kept.is_discarded() { total += kept.violations }
-  }
+fn Traces.next_input(self, key: TraceKey, of: Trace) -> Input {
+  if of.bytes_checked == of.bytes_received { return :end_of_trace }
 
-  total
-}
-
-fn Traces.unchecked_file(self, key: TraceKey, of: Trace) -> attachments.File? {
-  if of.position.chunk == of.chunks { return none }
-  chunk = @chunks.get((key.0, key.1, of.position.chunk)) else panic("chunks have no gaps")
-  file = chunk.file else panic("a chunk's file is kept until it's been checked")
-  file
+  rest = @pieces.all().under(key).after((key.0, key.1, of.bytes_checked))
+  [((_, _, end), piece)] = rest.limit(1).to_list() else panic("unchecked bytes are kept")
+  :bytes(piece.last_items(end - of.bytes_checked))
 }
 
 // Saves what a turn found, unless the trace has moved on since the turn began at `from`.
-pub fn Traces.save_turn(edit self, key: TraceKey, from: Position, checked: Slice) {
+pub fn Traces.save_turn(edit self, key: TraceKey, from: Size, checked: Slice) {
   (team, id) = key
   var current = @traces.get(key) else return
-  if current.position != from or not current.needs_checking() { return }
+  if current.bytes_checked != from or not current.needs_checking() { return }
 
-  if @unchecked_file(key, current) is some(file) {
-    current.record_slice(checked, file.blob.size)
-    if current.position.chunk > from.chunk {
-      @chunks.put((team, id, from.chunk), Chunk { sha256: file.sha256, file: none })
-    }
+  if from < current.bytes_received {
+    current.record_slice(checked)
+    @pieces.remove((team, id, current.bytes_checked))  // if the slice reached the end of one
   } else {
     current.record_end(checked)
   }
@@ -225,9 +242,10 @@ pub fn Traces.sweep(edit self, key: TraceKey) {
   var current = @traces.get(key) else return
   if not current.needs_sweeping() { return }
 
-  chunks = @chunks.remove_range(:under(key), limit: rows_per_sweep)
-  violations = @violations.remove_range(:under(key), limit: rows_per_sweep)
-  if chunks.size == rows_per_sweep or violations.size == rows_per_sweep { return }
+  removed = @pieces.remove_range(:under(key), limit: pieces_per_sweep).size
+    + @chunk_hashes.remove_range(:under(key), limit: rows_per_sweep).size
+    + @violations.remove_range(:under(key), limit: rows_per_sweep).size
+  if removed > 0 { return }
 
   @layouts.remove(key)
   @checkers.remove(key)

@@ -1,6 +1,6 @@
 import server/saved_state
 import ./core/group { Group }
-import ./core/slice { Input }
+import ./core/slice
 import ./trace { Outcome }
 
 const key: TraceKey = ("team", "trace")
@@ -11,36 +11,24 @@ const one_signal = Layout {
   groups: [Group { name: "g", rule: :one_hot, signals: [0] }],
 }
 
-// Adds a trace whose upload has finished. A fake file can't be read, so `check_all` takes the
-// chunk.
-fn Traces.add_uploaded(edit self, at: TraceKey, chunk: Str) {
-  var uploaded = Trace("t", "rig id", "rig", Moment.epoch())
-  uploaded.add_chunk()
-  uploaded.finish_upload(1)
-  file = attachments.fake_file(chunk)
-  @traces.insert(at, uploaded)
+fn Traces.add_empty(edit self, at: TraceKey) {
+  @traces.insert(at, Trace("t", "rig id", "rig", Moment.epoch()))
   @layouts.insert(at, one_signal)
   @checkers.insert(at, Checker(one_signal))
-  @chunks.insert((at.0, at.1, 0), Chunk { sha256: file.sha256, file })
 }
 
-fn Turn.check(self, chunk: Str) -> Slice {
-  input: Input = if @chunk is none {
-    :end_of_trace
-  } else {
-    :bytes(copy chunk.bytes[@from.offset..])
-  }
-
-  slice.check_slice(@layout, @checker, input, @max_violations)
+fn Traces.add_uploaded(edit self, at: TraceKey, chunk: Str) {
+  @add_empty(at)
+  @append(at, Chunk(chunk))
+  expect @traces.update(at, row => row.finish_upload(1))
 }
 
-fn Traces.check_all(
-  edit self,
-  at: TraceKey,
-  chunk: Str,
-  team_quota: Int = max_violations_per_team,
-) {
-  while @next_turn(at, team_quota) is some(turn) { @save_turn(at, turn.from, turn.check(chunk)) }
+fn Turn.check(self) -> Slice {
+  slice.check_slice(@layout, @checker, @input, @max_violations)
+}
+
+fn Traces.check_all(edit self, at: TraceKey, team_quota: Int = max_violations_per_team) {
+  while @next_turn(at, team_quota) is some(turn) { @save_turn(at, turn.from, turn.check()) }
 }
 
 fn Traces.mark_deleted(edit self, at: TraceKey) { expect @traces.update(at, row => row.delete()) }
@@ -53,23 +41,25 @@ test "a deleted trace leaves no rows, and takes none of another's" {
   chunk = "0\n1\n".repeat(4_500)
   var all = Traces()
   for at in [key, other] { all.add_uploaded(at, chunk) }
-  all.check_all(other, chunk)
-  if each(true, false) { all.check_all(key, chunk) }
+  all.check_all(other)
+  if each(true, false) { all.check_all(key) }
 
   all.mark_deleted(key)
   all.sweep_all()
   expect all.traces.all().keys() == [other] and all.layouts.size() == 1
-  expect all.chunks.size() == 1 and all.checkers.size() == 0 and all.violations.size() == 4_500
+  expect all.chunk_hashes.size() == 1 and all.pieces.size() == 0
+  expect all.checkers.size() == 0 and all.violations.size() == 4_500
 }
 
 test "a failed trace keeps only its record" {
   chunk = "0\n1\n".repeat(4_500) + "x\n"
   var all = Traces()
   all.add_uploaded(key, chunk)
-  all.check_all(key, chunk)
+  all.check_all(key)
   all.sweep_all()
   expect all.traces.get(key)?.outcome == :failed(:bad_line)
-  expect all.layouts.size() + all.chunks.size() + all.checkers.size() + all.violations.size() == 0
+  expect all.layouts.size() + all.chunk_hashes.size() + all.pieces.size() == 0
+  expect all.checkers.size() + all.violations.size() == 0
 }
 
 test "a turn that's out of date saves nothing" {
@@ -79,11 +69,11 @@ test "a turn that's out of date saves nothing" {
   if each(true, false) {
     all.mark_deleted(key)
   } else {
-    all.save_turn(key, turn.from, turn.check("0\n"))
+    all.save_turn(key, turn.from, turn.check())
   }
 
   before = all.traces.get(key)
-  all.save_turn(key, turn.from, turn.check("0\n"))
+  all.save_turn(key, turn.from, turn.check())
   expect all.traces.get(key) == before
 }
 
@@ -97,12 +87,34 @@ test "a team's quota of violations counts only its own traces that have a report
     ("other team", "two", "0\n1\n0\n", :done),
   ] {
     all.add_uploaded((team, id), chunk)
-    all.check_all((team, id), chunk, team_quota: 3)
+    all.check_all((team, id), team_quota: 3)
     expect all.traces.get((team, id))?.outcome == expected
   }
 
   all.mark_deleted(("team", "two"))
-  expect all.violations_kept_by("team") == 1
+  expect all.total_kept_by("team", kept => kept.violations) == 1
+}
+
+test "a chunk of several pieces is checked whole, though a piece ends inside a line" {
+  var all = Traces()
+  all.add_uploaded(key, "0\r\n".repeat(400_000))
+  expect all.pieces.size() == 3
+  all.check_all(key)
+  expect all.pieces.size() == 0
+  expect all.violations.all().values()
+    == [Run { first: 0, last: 399_999, witness: 0, fault: :none_high }]
+}
+
+test "a team's unchecked bytes are limited, until its checks catch up" {
+  var all = Traces()
+  for at in [key, other, ("other team", "trace")] { all.add_empty(at) }
+  all.append(key, Chunk("1\n1\n"), team_quota: 6)
+  all.append(other, Chunk("1\n"), team_quota: 6)
+  expect all.append(other, Chunk("1"), team_quota: 6) fails error.Error { status: 429, .. }
+  all.append(("other team", "trace"), Chunk("1\n"), team_quota: 6)
+
+  all.check_all(key)
+  all.append(other, Chunk("1"), team_quota: 6)
 }
 
 // ## The rules
@@ -118,7 +130,7 @@ fn is_allowed(before: Traces, make_edit: fn(edit Traces)) -> Bool {
 test "a finished report can't gain or lose a violation, until its trace is deleted" {
   var all = Traces()
   all.add_uploaded(key, "0\n1\n")
-  all.check_all(key, "0\n1\n")
+  all.check_all(key)
   invented = Run { first: 1, last: 1, witness: 1, fault: :none_high }
   expect not is_allowed(all, after => after.violations.put((key.0, key.1, 1, 0), invented))
   expect not is_allowed(all, after => after.violations.remove((key.0, key.1, 0, 0)))
@@ -130,6 +142,6 @@ test "a finished report can't gain or lose a violation, until its trace is delet
 test "a chunk can't be dropped before it's checked" {
   var all = Traces()
   all.add_uploaded(key, "0\n")
-  expect not is_allowed(all, after => after.chunks.remove((key.0, key.1, 0)))
-  expect is_allowed(all, after => after.check_all(key, "0\n"))
+  expect not is_allowed(all, after => after.pieces.remove((key.0, key.1, 2)))
+  expect is_allowed(all, after => after.check_all(key))
 }

@@ -84,7 +84,7 @@ fn main() {
   (big, small) = (set_up_team("big"), set_up_team("small"))
 
   // The largest chunk, and then the most signals and groups.
-  big.expect_outcome(big.upload(new_trace(3, 1), "010\n".repeat(16 << 20)), done(16 << 20, 0))
+  big.expect_outcome(big.upload(new_trace(3, 1), "010\n".repeat(4 << 20)), done(4 << 20, 0))
   wide = big.upload(new_trace(10_000, 1_000), "{"1".repeat(10_000)}\n".repeat(500))
   big.expect_outcome(wide, done(500, 1_000))
 

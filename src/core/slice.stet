@@ -3,8 +3,6 @@
 import ./checker { BadLine, Checker, Violation }
 import ./layout { Layout }
 
-pub const max_bytes = 1 << 20
-
 // A slice ends with the line that reaches either of these. A step is a look at one signal.
 const max_steps = 4_000_000
 const max_new_violations = 2_000

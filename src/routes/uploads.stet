@@ -1,17 +1,17 @@
 // The routes by which a rig uploads a trace.
 import error
 import json { Json }
-import server/attachments
 import server/http { Accepted, Created, Reply, Request, Response, SignedIn }
-import server/rules
+import server/slots
 import server/verbs { Verbs }
 import ../access
 import ../core/layout { Layout, Mistake, Name, NamedGroups, SignalNames }
 import ../state { database }
 import ../trace { TraceView }
+import ../traces { Chunk }
 
 const max_layout_bytes = 4 << 20
-const max_chunk_bytes = 64 << 20
+const max_chunk_bytes = 16 << 20
 
 pub fn add_routes(edit router: http.Router<Text>) {
   router.with(http.Options { caller_kinds: ["team_key"] }, rigs => {
@@ -19,8 +19,8 @@ pub fn add_routes(edit router: http.Router<Text>) {
       group.write("POST /traces", open)
     })
 
-    rigs.with(http.Options { max_body: max_chunk_bytes, stream_body: true }, group => {
-      group.write_stream("PUT /traces/:id/chunks/:number", put_chunk)
+    rigs.with(http.Options { max_body: max_chunk_bytes, cpu: 2s }, group => {
+      group.write("PUT /traces/:id/chunks/:number", put_chunk)
     })
 
     rigs.write("POST /traces/:id/finish", finish)
@@ -51,27 +51,19 @@ fn refusal(mistake: Mistake) -> error.Error {
 
 fn put_chunk(
   caller: SignedIn<Text>,
-  edit out: http.Stream,
   request: Request,
   id: Str,
   number: Size,
-) {
-  attachments.receive(
-    request,
-    rules.caller(caller),
-    database.upload_folder(),
-    max_chunk_bytes,
-    edit out,
-    database,
-    (state, tx) => {
-      rig = access.rig(tx.members, caller)
-      state.traces.for_rig(rig, id).check_chunk(number)
-      rig.team  // The chunk counts against the team's quota.
-    },
-    (state, tx, file) => {
-      http.json_of(200, state.traces.add_chunk(access.rig(tx.members, caller), id, number, file))
-    },
-  )
+  body: http.Body,
+) -> Response {
+  // Every other change waits while a chunk is saved, so a team saves only one at a time.
+  team = access.rig(database.members(), caller).team
+  slots.run_when_free("chunks of {team}", () => 1, 20s, () => {
+    chunk = Chunk(body.bytes)
+    database.write(request, caller, (state, tx) => {
+      http.json_of(200, state.traces.add_chunk(access.rig(tx.members, caller), id, number, chunk))
+    })
+  }) else fail error.new(429, "The team is sending too many chunks at once.", code: "busy")
 }
 
 data Finish is Json { chunks: Size }
