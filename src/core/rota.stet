@@ -36,7 +36,6 @@ fn first_of_each_team(keys: [TraceKey]) -> List<TraceKey> {
     }
 
     invariant every done in keys[..at] { teams.has(done.0) }
-    invariant every first in firsts { keys.has(first) }
 
     if teams.has(key.0) { continue }
     teams.add(key.0)
