@@ -1,6 +1,8 @@
 import server/saved_state
+import ./access { fake_engineer, fake_rig }
 import ./core/group { Group }
 import ./core/slice
+import ./model { Sample }
 import ./trace { Outcome }
 
 const key: TraceKey = ("team", "trace")
@@ -115,6 +117,77 @@ test "a team's unchecked bytes are limited, until its checks catch up" {
 
   all.check_all(key)
   all.append(other, Chunk("1"), team_quota: 6)
+}
+
+// ## Against the model
+
+type ByteCount = Int where 0 <= it <= 20
+type PageSize = Int where 1 <= it <= 4
+
+// A small trace never fills a slice, so `check` says where one ends early.
+type Step = send(ByteCount) | resend_last | check(ByteCount)
+
+// A rig that's sending `text` to the trace `id`, and has sent `chunks` so far.
+data Upload { id: Text, text: Text, chunks: List<Text> = [] }
+
+fn Upload.open(edit all: Traces, edit tx: Tx, sample: Sample) -> Upload {
+  resolved = Layout(sample.signals(), sample.named_groups())
+  Upload { id: all.open(edit tx, fake_rig("team"), "t", resolved).id, text: sample.text() }
+}
+
+fn Upload.take_step(edit self, edit all: Traces, step: Step) {
+  match step {
+    :send(size) => @send(edit all, size)
+    :resend_last => if @chunks.last() is some(chunk) {
+      _ = all.add_chunk(fake_rig("team"), @id, @chunks.size - 1, Chunk(chunk))
+    }
+    :check(size) => if all.next_turn(("team", @id)) is some(turn) and turn.input is :bytes(bytes) {
+      shorter = Turn { ..turn, input: :bytes(bytes.first_items(size)) }
+      all.save_turn(("team", @id), turn.from, shorter.check())
+    }
+  }
+}
+
+fn Upload.send(edit self, edit all: Traces, size: Int) {
+  chunk = @text[@chunks.sum(sent => sent.size)..].first_bytes(size)
+  _ = all.add_chunk(fake_rig("team"), @id, @chunks.size, Chunk(chunk))
+  @chunks.push(chunk)
+}
+
+fn Upload.finish(edit self, edit all: Traces) {
+  @send(edit all, @text.size)
+  _ = all.finish_upload(fake_rig("team"), @id, @chunks.size)
+  all.check_all(("team", @id))
+}
+
+fn Traces.whole_report(self, id: Str, page_size: Int) -> List<ViolationView> {
+  var report = List<ViolationView>(), cursor = ""
+  loop {
+    page = @report_page(fake_engineer("team"), id, cursor, page_size)
+    report.extend(page.items)
+    cursor = page.next else return report
+  }
+}
+
+test "two traces' reports match the model, however their chunks and turns are mixed" (
+  samples: [Sample; 2],
+  steps: List<(Bool, Step)>,
+  page_size: PageSize,
+) {
+  var all = Traces(), tx = saved_state.fake_tx("", Moment.epoch())
+  var uploads = samples.map(sample => Upload.open(edit all, edit tx, sample))
+  for (is_second, step) in steps {
+    uploads[if is_second { 1 } else { 0 }].take_step(edit all, step)
+  }
+
+  for edit upload in uploads { upload.finish(edit all) }
+
+  for at, sample in samples {
+    (id, expected) = (uploads[at].id, sample.report())
+    expect all.whole_report(id, page_size) == expected
+    done = all.for_engineer(fake_engineer("team"), id)
+    expect done.cycles == sample.cycles.size and done.violations == expected.size
+  }
 }
 
 // ## The rules

@@ -1,0 +1,88 @@
+// Drawn traces, and a slow, plain report of one, written from the spec's words. The report goes by
+// names, and calls none of the code that it's compared with.
+import ./core/group { Rule }
+import ./core/layout { NamedGroup, SignalName }
+import ./violation_view { ViolationView, Witness }
+
+// ## Drawing a trace
+// There are few signals, so that groups overlap and break on the same cycles.
+
+pub type Signal = a | b | c | d | e | f
+
+// A signal that's drawn twice is listed once.
+pub data DrawnGroup { rule: Rule, first: Signal, others: List<Signal> }
+pub type DrawnGroups = List<DrawnGroup> where 1 <= it.size <= 5
+
+// A cycle is the signals that are high on it.
+pub data Sample {
+  extra_signals: List<Signal>,
+  groups: DrawnGroups,
+  cycles: List<List<Signal>>,
+  is_crlf: Bool,
+  ends_with_break: Bool,
+}
+
+fn names(signals: [Signal]) -> List<SignalName> {
+  Set.of(signals).keys().map(signal => SignalName.of(signal.name) else panic("it's one letter"))
+}
+
+fn DrawnGroup.members(self) -> List<Signal> { [@first] + @others }
+
+// The trace's order of signals has nothing to do with a group's.
+pub fn Sample.signals(self) -> List<SignalName> {
+  names(@extra_signals + @groups.flat_map(each => each.members()).reversed())
+}
+
+// The names go backward, so that a report sorted by name would be wrong.
+pub fn Sample.named_groups(self) -> List<NamedGroup> {
+  List.filled_by(@groups.size, at => NamedGroup {
+    name: "g{@groups.size - at}",
+    rule: @groups[at].rule,
+    signals: names(@groups[at].members()),
+  })
+}
+
+fn Sample.is_high(self, cycle: Int, name: Str) -> Bool {
+  @cycles[cycle].any(signal => signal.name == name)
+}
+
+pub fn Sample.text(self) -> Text {
+  var text = ""
+  for cycle in 0..@cycles.size {
+    for name in @signals() { text.add(if @is_high(cycle, name) { "1" } else { "0" }) }
+    if cycle + 1 < @cycles.size or @ends_with_break {
+      text.add(if @is_crlf { "\r\n" } else { "\n" })
+    }
+  }
+
+  text
+}
+
+// ## Its report
+
+// Returns none if the cycle obeys the rule, or isn't in the trace.
+fn Sample.witness_at(self, of: NamedGroup, cycle: Int) -> Witness? {
+  if cycle < 0 or cycle >= @cycles.size { return none }
+  members = of.signals.map(name => Text(name))
+  match members.filter(name => @is_high(cycle, name)) {
+    [one, other, ..] => Witness { cycle, kind: :both_high, signals: [one, other] }
+    [] if of.rule is :one_hot => Witness { cycle, kind: :none_high, signals: members }
+    else => none
+  }
+}
+
+pub fn Sample.report(self) -> List<ViolationView> {
+  var report = List<ViolationView>()
+  for first_cycle in 0..@cycles.size {
+    for of in @named_groups() {
+      if @witness_at(of, first_cycle - 1) is not none { continue }
+      var witnesses = List<Witness>()
+      while @witness_at(of, first_cycle + witnesses.size) is some(next) { witnesses.push(next) }
+      witness = witnesses.min_by(each => (each.signals.size, each.cycle)) else continue
+      last_cycle = first_cycle + witnesses.size - 1
+      report.push(ViolationView { group: of.name, rule: of.rule, first_cycle, last_cycle, witness })
+    }
+  }
+
+  report
+}
