@@ -9,6 +9,8 @@ import server/scenarios {
   count_writes_containing, day, kill, set_disk_fault, start, wait,
 }
 import server/two_worlds
+import ./model { Sample }
+import ./violation_view { ViolationView }
 
 with scenarios
 
@@ -54,8 +56,9 @@ fn new_trace(name: Str, signal_list: Str = signals, group_list: Str = groups) ->
 }
 
 // Returns the trace's path for the rig. For an engineer, it goes after the team's.
-fn open_trace(rig: TestClient) -> Text {
-  "/traces/{rig.post("/traces", new_trace("{rig.name} trace")).text_at("id")}"
+fn open_trace(rig: TestClient, signal_list: Str = signals, group_list: Str = groups) -> Text {
+  reply = rig.post("/traces", new_trace("{rig.name} trace", signal_list, group_list))
+  "/traces/{reply.text_at("id")}"
 }
 
 fn put_chunk(rig: TestClient, path: Str, number: Int, chunk: Str) -> Reply {
@@ -391,10 +394,74 @@ test "a name can't run as a formula in the spreadsheet, or add a cell" {
     bench = set_up_bench("ann")
     (rig, _) = bench.add_rig("rig")
     group_list = `[{"name":"=1,\"x\"","rule":"one_hot","signals":["@a"]}]`
-    path = "/traces/{rig.post("/traces", new_trace("t", `["@a"]`, group_list)).text_at("id")}"
+    path = open_trace(rig, `["@a"]`, group_list)
     expect put_chunk(rig, path, 0, "0").status() == 200 and finish(rig, path, 1).status() == 202
     wait(1s)
     expect bench.download(path)[1] == [`'=1,"x"`, "one_hot", "0", "0", "0", "none_high", "'@a"]
+  })
+}
+
+test "witnesses follow their group's order, and violations that begin together the groups'" {
+  with_server(() => {
+    bench = set_up_bench("ann")
+    (rig, _) = bench.add_rig("rig")
+
+    // The first group's name is last in the alphabet, and its first run is the last to end.
+    path = open_trace(
+      rig,
+      `["a","b","c","d"]`,
+      `
+        [{"name":"z","rule":"one_hot","signals":["d","b","c"]},
+         {"name":"y","rule":"mutex","signals":["c","a","b"]}]
+        `,
+    )
+
+    expect put_chunk(rig, path, 0, "1111\n0011\n0100\n1000\n").status() == 200
+    expect finish(rig, path, 1).status() == 202 and outcome(rig, path).int_at("violations") == 3
+    expect bench.download(path)[1..].map(row => row.join("|")) == [
+      "z|one_hot|0|1|0|both_high|d b",
+      "y|mutex|0|0|0|both_high|c a",
+      "z|one_hot|3|3|3|none_high|d b c",
+    ]
+  })
+}
+
+fn sheet_row(of: ViolationView) -> Text {
+  "{of.group}|{of.rule}|{of.first_cycle}|{of.last_cycle}|{of.witness.cycle}|{of.witness.kind}|"
+    + of.witness.signals.join(" ")
+}
+
+data DrawnChunk { size: u8, is_followed_by_restart: Bool }
+type DrawnChunks = List<DrawnChunk> where it.size <= 4
+
+test "the JSON and the spreadsheet match the model, wherever the server restarts" (
+  sample: Sample,
+  chunks: DrawnChunks,
+) {
+  with_server(() => {
+    bench = set_up_bench("ann")
+    (rig, _) = bench.add_rig("rig")
+    path = open_trace(rig, json.encode(sample.signals()), json.encode(sample.named_groups()))
+    text = sample.text()
+    var rest = text[..]
+    for number, drawn in chunks {
+      chunk = rest.first_bytes(drawn.size)
+      rest = rest[chunk.size..]
+      expect put_chunk(rig, path, number, chunk).status() == 200
+      if drawn.is_followed_by_restart {
+        kill()
+        start([])
+      }
+    }
+
+    expect put_chunk(rig, path, chunks.size, rest).status() == 200
+    expect finish(rig, path, chunks.size + 1).status() == 202
+    expect outcome(rig, path).int_at("cycles") == sample.cycles.size
+
+    expected = sample.report()
+    page = bench.engineer.get("{bench.path}{path}/violations?limit=1000")
+    expect page.json_at("violations") == json.encode(expected)
+    expect bench.download(path)[1..].map(row => row.join("|")) == expected.map(sheet_row)
   })
 }
 

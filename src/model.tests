@@ -49,7 +49,10 @@ fn Sample.is_high(self, cycle: Int, name: Str) -> Bool {
 pub fn Sample.text(self) -> Text {
   var text = ""
   for cycle in 0..@cycles.size {
-    for name in @signals() { text.add(if @is_high(cycle, name) { "1" } else { "0" }) }
+    for name in @signals() {
+      text.add(if @is_high(cycle, name) { "1" } else { "0" })
+    }
+
     if cycle + 1 < @cycles.size or @ends_with_break {
       text.add(if @is_crlf { "\r\n" } else { "\n" })
     }
