@@ -31,7 +31,55 @@ pub type Mistake =
   | unknown_member(group: Int, member: Int)
   | repeated_member(group: Int, member: Int)
 
+// Whether no name is listed twice, and each group lists only signals that the trace has.
+spec fn is_consistent(signals: [SignalName], named_groups: [NamedGroup]) -> Bool {
+  are_distinct(signals)
+    and (every j in 0..named_groups.size {
+      every i in 0..j { named_groups[i].name != named_groups[j].name }
+    })
+    and every named in named_groups { are_members(named.signals, signals) }
+}
+
+spec fn are_distinct(names: [SignalName]) -> Bool {
+  every j in 0..names.size {
+    every i in 0..j { names[i] != names[j] }
+  }
+}
+
+spec fn are_members(names: [SignalName], signals: [SignalName]) -> Bool {
+  are_distinct(names) and every name in names { signals.has(name) }
+}
+
+// Whether `members` are the positions of `names` among `signals`, in the same order.
+spec fn points_to(members: [Size], names: [SignalName], signals: [SignalName]) -> Bool {
+  members.size == names.size
+    and every at in 0..members.size {
+      members[at] < signals.size and signals[members[at]] == names[at]
+    }
+}
+
+spec fn is_resolved(resolved: Group, named: NamedGroup, signals: [SignalName]) -> Bool {
+  resolved.name == named.name
+    and resolved.rule == named.rule
+    and points_to(resolved.signals, named.signals, signals)
+}
+
 pub fn Layout.new(signals: SignalNames, named_groups: NamedGroups) -> Layout {
+  claim succeeds == is_consistent(signals, named_groups)
+
+  // The signals and the groups are those that the rig named, in its order.
+  claim if succeeds {
+    result.signals.size == signals.size
+      and every at in 0..signals.size { result.signals[at] == signals[at] }
+  }
+
+  claim if succeeds {
+    result.groups.size == named_groups.size
+      and every at in 0..named_groups.size {
+        is_resolved(result.groups[at], named_groups[at], signals)
+      }
+  }
+
   // A signal that was listed twice would be reported as high together with itself.
   claim if succeeds {
     every each in result.groups { group.has_no_repeats(each.signals) }
@@ -39,27 +87,48 @@ pub fn Layout.new(signals: SignalNames, named_groups: NamedGroups) -> Layout {
 
   var positions = Map<Text, Size>()
   for position, name in signals {
+    invariant are_distinct(signals[..position]) and is_index(positions, signals[..position])
+
     if positions.has(name) { fail Mistake.repeated_signal(position) }
     positions[name] = position
   }
 
   var names = Set<Text>(), groups = List<Group>()
   for at, named in named_groups {
+    invariant is_consistent(signals, named_groups[..at]) and groups.size == at
+    invariant every name: Text { names.has(name) == any i in 0..at { named_groups[i].name == name } }
+    invariant every i in 0..at { is_resolved(groups[i], named_groups[i], signals) }
+
     if names.has(named.name) { fail Mistake.repeated_group(at) }
     names.add(named.name)
-    members = find_members(positions, named.signals, at)
+    members = find_members(positions, named.signals, at, proof_only(signals))
     groups.push(Group { name: named.name, rule: named.rule, signals: members })
   }
 
   Layout { signals: signals.map(name => Text(name)), groups }
 }
 
-fn find_members(positions: Map<Text, Size>, names: [SignalName], group_at: Int) -> List<Size> {
-  claim if succeeds { group.has_no_repeats(result) }
+spec fn is_index(positions: Map<Text, Size>, signals: [SignalName]) -> Bool {
+  (every name, position in positions { position < signals.size and signals[position] == name })
+    and every name in signals { positions.has(name) }
+}
+
+fn find_members(
+  positions: Map<Text, Size>,
+  names: [SignalName],
+  group_at: Int,
+  signals: ProofOnly<List<SignalName>>,
+) -> List<Size> {
+  proved require is_index(positions, signals)
+  claim succeeds == are_members(names, signals)
+  claim if succeeds { points_to(result, names, signals) and group.has_no_repeats(result) }
 
   var members = List<Size>(), seen = Set<Size>()
   for at, name in names {
     invariant group.has_no_repeats(members) and every member in members { seen.has(member) }
+    invariant every member in seen { members.has(member) }
+    invariant are_members(names[..at], signals) and points_to(members, names[..at], signals)
+    invariant every i in 0..at { positions.get(names[i]) == some(members[i]) }
 
     position = positions.get(name) else fail Mistake.unknown_member(group_at, at)
     if seen.has(position) { fail Mistake.repeated_member(group_at, at) }
