@@ -17,7 +17,28 @@ pub data ViolationView is Json {
   witness: Witness,
 }
 
+// Whether this shows the run's own cycles, with the names of its group and its witness's signals.
+pub spec fn ViolationView.describes(self, layout: Layout, group_at: Int, run: Run) -> Bool {
+  broken = layout.groups.get(group_at) else return false
+  @group == broken.name
+    and @rule == broken.rule
+    and (@first_cycle, @last_cycle, @witness.cycle) == (run.first, run.last, run.witness)
+    and match run.fault {
+      :none_high =>
+        @witness.kind is :none_high and are_names(@witness.signals, broken.signals, layout)
+      :both_high(a, b) =>
+        @witness.kind is :both_high and are_names(@witness.signals, [a, b], layout)
+    }
+}
+
+spec fn are_names(names: [Text], signals: [Size], layout: Layout) -> Bool {
+  names.size == signals.size
+    and every at in 0..names.size { layout.signals.get(signals[at]) == some(names[at]) }
+}
+
 pub fn ViolationView.new(layout: Layout, group_at: Int, run: Run) -> ViolationView {
+  claim result.describes(layout, group_at, run)
+
   broken = layout.groups[group_at]
   ViolationView {
     group: broken.name,
