@@ -36,17 +36,28 @@ pub spec fn has_no_repeats(signals: [Size]) -> Bool {
   }
 }
 
-// Returns none if the row obeys the rule. Where several signals are high, the fault names the two
-// that the group lists first.
+// The fault that's reported for a row. Where several signals are high, it names the two that the
+// group lists first.
+pub spec fn fault_of(group: Group, row: [u8]) -> Fault? {
+  claim (result is none) == obeys(group, row)
+  claim if result is some(fault) and has_no_repeats(group.signals) { shows(group, row, fault) }
+
+  high = group.signals.filter(signal => is_high(row, signal))
+  if high.size >= 2 { return :both_high(high[0], high[1]) }
+  if high.size == 0 and group.rule is :one_hot { :none_high } else { none }
+}
+
+// Returns none if the row obeys the rule.
 pub fn Group.fault_in(self, row: [u8]) -> Fault? {
+  claim result == fault_of(self, row)
   claim (result is none) == obeys(self, row)
   claim if result is some(fault) and has_no_repeats(@signals) { shows(self, row, fault) }
 
   var first_high: Size? = none
   for at, signal in @signals {
-    invariant @signals[..at].count(each => is_high(row, each))
-      == if first_high is none { 0 } else { 1 }
-    invariant if first_high is some(first) { @signals[..at].has(first) and is_high(row, first) }
+    spec high = @signals[..at].filter(each => is_high(row, each))
+
+    invariant if first_high is some(first) { high == [first] } else { high.size == 0 }
 
     if row[signal] != '1' { continue }
     if first_high is some(first) { return :both_high(first, signal) }

@@ -1,5 +1,5 @@
 // Joins one group's breaking cycles into maximal runs, each with its minimal witness.
-import ./group { Fault, Group }
+import ./group { Fault, Group, fault_of, has_no_repeats, obeys, shows }
 
 // The cycles from `first` to `last`, inclusive, all break the rule. `fault` is how the cycle
 // `witness` does.
@@ -132,4 +132,78 @@ pub proof fn blames_each_cycle_once(group: Group, faults: [Fault?], runs: [Run],
       }
     }
   }
+}
+
+// ## The report of a trace's rows
+
+// A cycle's number is a Size.
+pub const max_cycles = 1 << 56
+
+pub spec fn faults_of(group: Group, rows: [List<u8>]) -> [Fault?] {
+  rows.map(row => fault_of(group, row))
+}
+
+// The one right report for a group. The other modules' claims compare what they hold with this.
+pub spec fn runs_of(group: Group, rows: [List<u8>]) -> [Run] {
+  opaque
+
+  if rows.size == 0 or rows.size > max_cycles { return [] }
+  cycle = rows.size - 1
+  before = runs_of(group, rows[..cycle])
+  if fault_of(group, rows[cycle]) is some(fault) {
+    with_fault(before, group, cycle, fault)
+  } else {
+    before
+  }
+}
+
+pub proof fn runs_of_is_report(group: Group, rows: [List<u8>]) {
+  require rows.size <= max_cycles
+  claim is_report(group, faults_of(group, rows), runs_of(group, rows))
+
+  unfold runs_of(group, rows)
+  if rows.size > 0 {
+    cycle = rows.size - 1
+    (faults, before) = (faults_of(group, rows[..cycle]), runs_of(group, rows[..cycle]))
+    runs_of_is_report(group, rows[..cycle])
+    prove faults_of(group, rows) == faults + [fault_of(group, rows[cycle])]
+    if fault_of(group, rows[cycle]) is some(fault) {
+      stays_right_if_broken(group, faults, before, cycle, fault)
+    } else {
+      stays_right_if_obeyed(group, faults, before)
+    }
+  }
+}
+
+// What an engineer who opens the waveform at a reported run will find. This is said of the bits
+// themselves, so it doesn't rest on `fault_of` or `is_report` being the right definitions.
+pub proof fn run_is_in_waveform(group: Group, rows: [List<u8>], run: Run) {
+  require rows.size <= max_cycles, has_no_repeats(group.signals), runs_of(group, rows).has(run)
+  claim run.first <= run.witness <= run.last < rows.size
+  claim every cycle in run.first..run.last + 1 { not obeys(group, rows[cycle]) }
+  claim run.first == 0 or obeys(group, rows[run.first - 1])
+  claim run.last + 1 == rows.size or obeys(group, rows[run.last + 1])
+  claim shows(group, rows[run.witness], run.fault)
+  claim every cycle in run.first..run.last + 1 {
+    every other: Fault {
+      if shows(group, rows[cycle], other) {
+        group.witness_size(run.fault) <= group.witness_size(other)
+      }
+    }
+  }
+
+  runs_of_is_report(group, rows)
+}
+
+// A broken cycle never goes unreported, and a good one is never blamed.
+pub proof fn cycle_is_reported_once(group: Group, rows: [List<u8>], cycle: Size) {
+  require cycle < rows.size <= max_cycles
+
+  spec runs = runs_of(group, rows)
+  claim obeys(group, rows[cycle]) == not covers(runs, cycle)
+  claim every j in 0..runs.size {
+    every i in 0..j { runs[i].last < runs[j].first }
+  }
+
+  runs_of_is_report(group, rows)
 }
