@@ -1,9 +1,10 @@
 // Checks a trace a line at a time. Its bytes may be cut anywhere, even inside a line, and a Checker
 // can be saved between any two calls.
 import server/store
-import ./group { Group }
+import ./group { Group, fault_of }
 import ./layout { Layout }
-import ./runs { Run }
+import ./lines { Lines }
+import ./runs { Run, runs_of }
 
 // The line for the next cycle doesn't have a 0 or a 1 for each signal.
 pub data BadLine {}
@@ -20,18 +21,63 @@ pub type Checker {
 
 pub Checker is store.Row
 
+// ## What a Checker holds
+// It keeps neither the trace nor the whole report, so each claim is about any `History` that it
+// could have had.
+
+// All that a Checker has read, and the rows that it had read when it last handed over its runs.
+pub spec data History { lines: Lines, rows_handed_over: List<List<u8>> }
+
+// Whether it has the end of each group's right report, and has already handed over the rest.
+pub spec fn Checker.has_checked(self, layout: Layout, history: History) -> Bool {
+  @cycles == history.lines.rows.size
+    and @unfinished_line == history.lines.unfinished
+    and history.lines.has_good_rows(layout.signals.size)
+    and @runs.size == layout.groups.size
+    and every at in 0..@runs.size {
+      runs.is_end_of(
+        @runs[at],
+        runs_of(layout.groups[at], history.lines.rows),
+        runs_of(layout.groups[at], history.rows_handed_over),
+      )
+    }
+}
+
+// ## Checking
+
 pub fn Checker.new(layout: Layout) -> Checker {
+  claim result.has_checked(layout, History { lines: Lines {}, rows_handed_over: [] })
+
   Checker { runs: List.filled(layout.groups.size, List<Run>()) }
 }
 
 // Reads through the first line break, or all of `bytes` if there's none. Returns how many it read.
 pub fn Checker.read_line(edit self, layout: Layout, bytes: [u8]) -> Size {
+  claim if succeeds { min(1, bytes.size) <= result <= bytes.size }
+  claim every history: History {
+    if (old self).has_checked(layout, history) {
+      if succeeds {
+        @has_checked(layout, History { ..history, lines: history.lines.after(bytes[..result]) })
+      } else {
+        history.lines.after(bytes).is_spoiled(layout.signals.size)
+      }
+    }
+  }
+
   (part, rest) = bytes.cut('\n')
+  proof lines.first_line_of(bytes, part, layout.signals.size)
 
   // This doesn't wait for the line's end, which may never come. The extra byte is for a CR.
   if @unfinished_line.size + part.size > layout.signals.size + 1 { fail BadLine {} }
 
+  spec start = self
   @unfinished_line.extend(part)
+  prove every history: History {
+    if start.has_checked(layout, history) {
+      @has_checked(layout, History { ..history, lines: history.lines.after(part) })
+    }
+  }
+
   if rest is none { return part.size }
   @end_line(layout)
   part.size + 1
@@ -39,10 +85,26 @@ pub fn Checker.read_line(edit self, layout: Layout, bytes: [u8]) -> Size {
 
 // Call this at the end of the trace, whose last line needn't have a line break.
 pub fn Checker.end_trace(edit self, layout: Layout) {
+  claim every history: History {
+    if (old self).has_checked(layout, history) {
+      spec ended = history.lines.at_end()
+      succeeds == ended.has_good_rows(layout.signals.size)
+        and if succeeds { @has_checked(layout, History { ..history, lines: ended }) }
+    }
+  }
+
   if not @unfinished_line.is_empty() { @end_line(layout) }
 }
 
 fn Checker.end_line(edit self, layout: Layout) {
+  claim every history: History {
+    if (old self).has_checked(layout, history) {
+      spec ended = history.lines.end_line()
+      succeeds == ended.has_good_rows(layout.signals.size)
+        and if succeeds { @has_checked(layout, History { ..history, lines: ended }) }
+    }
+  }
+
   line = replace(edit @unfinished_line, [])
   row = line.strip_suffix("\r") else line[..]
   if row.size != layout.signals.size or not row.all(bit => bit is '0' | '1') { fail BadLine {} }
@@ -53,7 +115,7 @@ fn Checker.add_cycle(edit self, layout: Layout, row: [u8]) {
   require @runs.size == layout.groups.size
   claim @cycles == old @cycles + 1 and @runs.size == layout.groups.size
   claim every at in 0..@runs.size {
-    has_cycle(@runs[at], (old @runs)[at], layout.groups[at], old @cycles, row)
+    @runs[at] == runs.with_row((old @runs)[at], layout.groups[at], old @cycles, row)
   }
 
   for at, group in layout.groups {
@@ -66,19 +128,51 @@ fn Checker.add_cycle(edit self, layout: Layout, row: [u8]) {
   @cycles += 1
 }
 
-spec fn has_cycle(after: [Run], before: [Run], group: Group, cycle: Size, row: [u8]) -> Bool {
-  if group.fault_in(row) is some(fault) {
-    after == runs.with_fault(before, group, cycle, fault)
-  } else {
-    after == before
-  }
+// ## Handing over
+
+// Whether saving `found` turns the report of `rows_before` into that of `rows`. Each one is in the
+// new report, and whatever else is in the new report was in the old.
+pub spec fn is_update(
+  found: [Violation],
+  layout: Layout,
+  rows_before: [List<u8>],
+  rows: [List<u8>],
+) -> Bool {
+  (every each in found {
+    each.group < layout.groups.size and runs_of(layout.groups[each.group], rows).has(each.run)
+  })
+    and every at in 0..layout.groups.size {
+      every run in runs_of(layout.groups[at], rows) {
+        found.has(Violation { group: at, run }) or runs_of(layout.groups[at], rows_before).has(run)
+      }
+    }
 }
 
 // Hands over the runs found so far, and keeps just each group's last, which may still grow. So that
 // one is handed over again next time, to replace the one with the same group and first cycle.
 pub fn Checker.take_violations(edit self) -> List<Violation> {
+  claim @cycles == old @cycles and @violations == old @violations
+  claim every layout: Layout {
+    every history: History {
+      if (old self).has_checked(layout, history) {
+        is_update(result, layout, history.rows_handed_over, history.lines.rows)
+          and @has_checked(layout, History { ..history, rows_handed_over: history.lines.rows })
+      }
+    }
+  }
+
   var found = List<Violation>()
   for at in 0..@runs.size {
+    invariant @runs.size == old @runs.size
+    invariant every i in 0..@runs.size {
+      @runs[i] == if i < at { (old @runs)[i].last_items(1) } else { (old @runs)[i] }
+    }
+
+    invariant every each in found { each.group < at and (old @runs)[each.group].has(each.run) }
+    invariant every i in 0..at {
+      every run in (old @runs)[i] { found.has(Violation { group: i, run }) }
+    }
+
     for run in @runs[at] { found.push(Violation { group: at, run }) }
     @runs[at] = copy @runs[at].last_items(1)
   }

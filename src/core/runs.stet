@@ -149,12 +149,11 @@ pub spec fn runs_of(group: Group, rows: [List<u8>]) -> [Run] {
 
   if rows.size == 0 or rows.size > max_cycles { return [] }
   cycle = rows.size - 1
-  before = runs_of(group, rows[..cycle])
-  if fault_of(group, rows[cycle]) is some(fault) {
-    with_fault(before, group, cycle, fault)
-  } else {
-    before
-  }
+  with_row(runs_of(group, rows[..cycle]), group, cycle, rows[cycle])
+}
+
+pub spec fn with_row(runs: [Run], group: Group, cycle: Size, row: [u8]) -> [Run] {
+  if fault_of(group, row) is some(fault) { with_fault(runs, group, cycle, fault) } else { runs }
 }
 
 pub proof fn runs_of_is_report(group: Group, rows: [List<u8>]) {
@@ -206,4 +205,27 @@ pub proof fn cycle_is_reported_once(group: Group, rows: [List<u8>], cycle: Size)
   }
 
   runs_of_is_report(group, rows)
+}
+
+// ## Keeping only the end of a report
+
+// Whether `kept` is the end of `all`, with its last run, and each run before that is in `saved`.
+pub spec fn is_end_of(kept: [Run], all: [Run], saved: [Run]) -> Bool {
+  min(1, all.size) <= kept.size <= all.size
+    and kept == all[all.size - kept.size..]
+    and every run in all[..all.size - kept.size] { saved.has(run) }
+}
+
+pub proof fn row_keeps_end(group: Group, rows: [List<u8>], row: [u8], kept: [Run], saved: [Run]) {
+  require rows.size < max_cycles, is_end_of(kept, runs_of(group, rows), saved)
+  about is_end_of(kept, runs_of(group, rows), saved), with_row(kept, group, rows.size, row)
+  claim is_end_of(with_row(kept, group, rows.size, row), runs_of(group, rows + [row]), saved)
+
+  all = runs_of(group, rows)
+  unfold runs_of(group, rows + [row])
+  prove (rows + [row])[..rows.size] == rows
+  if fault_of(group, row) is some(fault) and kept.size > 0 {
+    prove all == all[..all.size - kept.size] + kept
+    only_last_run_matters(group, all[..all.size - kept.size], kept, rows.size, fault)
+  }
 }
