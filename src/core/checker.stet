@@ -28,6 +28,10 @@ pub Checker is store.Row
 // All that a Checker has read, and the rows that it had read when it last handed over its runs.
 pub spec data History { lines: Lines, rows_handed_over: List<List<u8>> }
 
+pub spec fn History.after(self, bytes: [u8]) -> History {
+  History { ..self, lines: @lines.after(bytes) }
+}
+
 // Whether it has the end of each group's right report, and has already handed over the rest.
 pub spec fn Checker.has_checked(self, layout: Layout, history: History) -> Bool {
   @cycles == history.lines.rows.size
@@ -43,10 +47,15 @@ pub spec fn Checker.has_checked(self, layout: Layout, history: History) -> Bool 
     }
 }
 
+// Whether it has read `so_far` and handed over all that it found, as it has between turns.
+pub spec fn Checker.is_ready_after(self, layout: Layout, so_far: Lines) -> Bool {
+  @has_checked(layout, History { lines: so_far, rows_handed_over: so_far.rows })
+}
+
 // ## Checking
 
 pub fn Checker.new(layout: Layout) -> Checker {
-  claim result.has_checked(layout, History { lines: Lines {}, rows_handed_over: [] })
+  claim result.is_ready_after(layout, Lines {})
 
   Checker { runs: List.filled(layout.groups.size, List<Run>()) }
 }
@@ -57,7 +66,7 @@ pub fn Checker.read_line(edit self, layout: Layout, bytes: [u8]) -> Size {
   claim every history: History {
     if (old self).has_checked(layout, history) {
       if succeeds {
-        @has_checked(layout, History { ..history, lines: history.lines.after(bytes[..result]) })
+        @has_checked(layout, history.after(bytes[..result]))
       } else {
         history.lines.after(bytes).is_spoiled(layout.signals.size)
       }
@@ -73,9 +82,7 @@ pub fn Checker.read_line(edit self, layout: Layout, bytes: [u8]) -> Size {
   spec start = self
   @unfinished_line.extend(part)
   prove every history: History {
-    if start.has_checked(layout, history) {
-      @has_checked(layout, History { ..history, lines: history.lines.after(part) })
-    }
+    if start.has_checked(layout, history) { @has_checked(layout, history.after(part)) }
   }
 
   if rest is none { return part.size }
@@ -156,7 +163,7 @@ pub fn Checker.take_violations(edit self) -> List<Violation> {
     every history: History {
       if (old self).has_checked(layout, history) {
         is_update(result, layout, history.rows_handed_over, history.lines.rows)
-          and @has_checked(layout, History { ..history, rows_handed_over: history.lines.rows })
+          and @is_ready_after(layout, history.lines)
       }
     }
   }

@@ -129,3 +129,24 @@ pub proof fn prefix_spoils(lines: Lines, bytes: [u8], size: Int, width: Int) {
   cut_makes_no_difference(lines, bytes[..size], bytes[size..])
   stays_spoiled(lines.after(bytes[..size]), bytes[size..], width)
 }
+
+// Reading on from `at` is like having read from the start.
+pub proof fn going_on_from(bytes: [u8], at: Int) {
+  require 0 <= at <= bytes.size
+  claim every lines: Lines {
+    identical(lines.after(bytes[..at]).after(bytes[at..]), lines.after(bytes))
+  } by {
+    cut_makes_no_difference(lines, bytes[..at], bytes[at..])
+  }
+
+  claim every lines: Lines {
+    every size in 0..bytes.size - at + 1 {
+      identical(
+        lines.after(bytes[..at]).after(bytes[at..][..size]),
+        lines.after(bytes[..at + size]),
+      )
+    }
+  } by {
+    cut_makes_no_difference(lines, bytes[..at], bytes[at..][..size])
+  }
+}

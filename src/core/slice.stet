@@ -1,7 +1,8 @@
 // Checks a slice of a trace that's small enough not to keep other teams waiting, whatever its
 // groups and however often it breaks them.
-import ./checker { BadLine, Checker, Violation }
+import ./checker { BadLine, Checker, History, Violation, is_update }
 import ./layout { Layout }
+import ./lines { Lines }
 
 // A slice ends with the line that reaches either of these. A step is a look at one signal.
 const max_steps = 4_000_000
@@ -14,6 +15,25 @@ pub type Input = bytes(List<u8>) | end_of_trace
 
 pub data Slice { checker: Checker, bytes_read: Size, found: List<Violation>, problem: Problem? }
 
+// Whether this takes a check from `before` to `after`: its checker is right for `after`, and saving
+// what it found brings the report up to date.
+pub spec fn Slice.leads(self, layout: Layout, before: Lines, after: Lines) -> Bool {
+  @checker.is_ready_after(layout, after) and is_update(@found, layout, before.rows, after.rows)
+}
+
+// Whether this is a right outcome of checking `input`, in a trace that had `before` so far.
+pub spec fn Slice.is_right(self, layout: Layout, before: Lines, input: Input) -> Bool {
+  width = layout.signals.size
+  match (@problem, input) {
+    (none, :bytes(bytes)) => min(1, bytes.size) <= @bytes_read <= bytes.size
+      and @leads(layout, before, before.after(bytes[..@bytes_read]))
+    (none, :end_of_trace) => @leads(layout, before, before.at_end())
+    (some(:bad_line), :bytes(bytes)) => before.after(bytes).is_spoiled(width)
+    (some(:bad_line), :end_of_trace) => not before.at_end().has_good_rows(width)
+    (some(:too_many_violations), _) => true
+  }
+}
+
 // `max_violations` is for the whole trace. It's tested after each line, so that where a trace
 // fails doesn't depend on its chunks either.
 pub fn check_slice(
@@ -22,6 +42,13 @@ pub fn check_slice(
   input: Input,
   max_violations: Int,
 ) -> Slice {
+  claim every before: Lines {
+    if (old checker).is_ready_after(layout, before) { result.is_right(layout, before, input) }
+  }
+
+  claim (result.problem == some(:too_many_violations))
+    == (result.checker.violations > max_violations)
+
   var bytes_read: Size = 0, problem: Problem? = none
   {
     match input {
@@ -41,11 +68,28 @@ pub fn check_slice(
 fn read_lines(layout: Layout, edit checker: Checker, bytes: [u8], max_violations: Int) -> Size {
   // A slice always makes progress, so every check ends.
   claim if succeeds { min(1, bytes.size) <= result <= bytes.size }
+  claim every history: History {
+    if (old checker).has_checked(layout, history) {
+      if succeeds {
+        checker.has_checked(layout, history.after(bytes[..result]))
+      } else {
+        history.lines.after(bytes).is_spoiled(layout.signals.size)
+      }
+    }
+  }
 
   steps_per_line = layout.signals.size + layout.groups.sum(group => group.signals.size)
   enough = min(checker.violations + max_new_violations, max_violations + 1)
   var at: Size = 0, steps = 0
   while at < bytes.size {
+    invariant at <= bytes.size
+    invariant every history: History {
+      if (old checker).has_checked(layout, history) {
+        checker.has_checked(layout, history.after(bytes[..at]))
+      }
+    }
+
+    proof lines.going_on_from(bytes, at)
     at += checker.read_line(layout, bytes[at..])
     steps += steps_per_line
     if steps >= max_steps or checker.violations >= enough { break }
