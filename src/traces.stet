@@ -1,13 +1,16 @@
 // The stored traces. Every key begins with a team's id and a trace's.
+part traces_spec
+
 import error
 import sha256
 import server/saved_state { Tx }
 import server/store
 import ./access { Engineer, Rig }
-import ./core/checker { Checker }
+import ./core/checker { Checker, Violation, is_update }
 import ./core/layout { Layout }
+import ./core/lines { Lines, lines_of }
 import ./core/rota { TraceKey }
-import ./core/runs { Run }
+import ./core/runs { Run, runs_of }
 import ./core/slice { Input, Slice }
 import ./trace { Trace, TraceView }
 import ./violation_view { ViolationView }
@@ -218,6 +221,10 @@ fn Traces.next_input(self, key: TraceKey, of: Trace) -> Input {
 
 // Saves what a turn found, unless the trace has moved on since the turn began at `from`.
 pub fn Traces.save_turn(edit self, key: TraceKey, from: Size, checked: Slice) {
+  claim every sent: Sent {
+    if (old self).stands_for(key, sent) and sent.leads_to(checked, from) { @stands_for(key, sent) }
+  }
+
   (team, id) = key
   var current = @traces.get(key) else return
   if current.bytes_checked != from or not current.needs_checking() { return }
@@ -229,12 +236,43 @@ pub fn Traces.save_turn(edit self, key: TraceKey, from: Size, checked: Slice) {
     current.record_end(checked)
   }
 
-  for found in checked.found {
-    @violations.put((team, id, found.run.first, found.group), found.run)
-  }
-
+  @save_violations(key, checked.found)
   if current.outcome is none { @checkers.put(key, checked.checker) } else { @checkers.remove(key) }
   @traces.put(key, current)
+
+  prove every sent: Sent {
+    if (old self).stands_for(key, sent) and sent.leads_to(checked, from) { @stands_for(key, sent) }
+  } by {
+    so_far = sent.lines_before(from)
+    after = if from < sent.text.size {
+      sent.lines_before(from + checked.bytes_read)
+    } else {
+      sent.whole()
+    }
+
+    what_slice_means(sent, checked, from)
+    if checked.problem is none {
+      saving_updates_report(
+        old self,
+        self,
+        key,
+        checked.found,
+        sent.layout,
+        so_far.rows,
+        after.rows,
+      )
+    }
+  }
+}
+
+fn Traces.save_violations(edit self, key: TraceKey, found: [Violation]) {
+  claim @has_saved(old self, key, found)
+
+  for at, each in found {
+    invariant @has_saved(old self, key, found[..at])
+
+    @violations.put((key.0, key.1, each.run.first, each.group), each.run)
+  }
 }
 
 // Removes a batch of what a failed or deleted trace has left behind.

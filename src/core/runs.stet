@@ -218,6 +218,7 @@ pub spec fn is_end_of(kept: [Run], all: [Run], saved: [Run]) -> Bool {
 
 pub proof fn row_keeps_end(group: Group, rows: [List<u8>], row: [u8], kept: [Run], saved: [Run]) {
   require rows.size < max_cycles, is_end_of(kept, runs_of(group, rows), saved)
+
   about is_end_of(kept, runs_of(group, rows), saved), with_row(kept, group, rows.size, row)
   claim is_end_of(with_row(kept, group, rows.size, row), runs_of(group, rows + [row]), saved)
 
@@ -227,5 +228,30 @@ pub proof fn row_keeps_end(group: Group, rows: [List<u8>], row: [u8], kept: [Run
   if fault_of(group, row) is some(fault) and kept.size > 0 {
     prove all == all[..all.size - kept.size] + kept
     only_last_run_matters(group, all[..all.size - kept.size], kept, rows.size, fault)
+  }
+}
+
+// Runs are saved by their first cycle, so a run that has grown takes the place of its older self.
+pub proof fn firsts_are_distinct(group: Group, rows: [List<u8>], one: Run, other: Run) {
+  require runs_of(group, rows).has(one), runs_of(group, rows).has(other), one.first == other.first
+  claim one == other
+
+  unfold runs_of(group, rows)
+  if rows.size <= max_cycles { runs_of_is_report(group, rows) }
+}
+
+pub proof fn firsts_stay(group: Group, rows_before: [List<u8>], rows: [List<u8>]) {
+  require rows_before.is_prefix_of(rows), rows.size <= max_cycles
+
+  spec before = runs_of(group, rows_before)
+  spec after = runs_of(group, rows)
+  claim before.size <= after.size
+    and every at in 0..before.size { before[at].first == after[at].first }
+
+  if rows_before.size < rows.size {
+    unfold runs_of(group, rows)
+    firsts_stay(group, rows_before, rows[..rows.size - 1])
+  } else {
+    prove rows_before == rows
   }
 }

@@ -1,0 +1,169 @@
+// What it means for the tables to be right about a trace, and why saving a turn keeps them so.
+// Nothing here runs.
+part of traces
+
+// What a rig has sent: the trace's layout, and all of its chunks so far, joined. The tables don't
+// keep this, so each claim is about any that they could stand for. It has no trace of where the
+// chunks were cut, so neither can the report.
+pub spec data Sent { layout: Layout, text: List<u8> }
+
+spec fn Sent.lines_before(self, at: Int) -> Lines { lines_of(@text.first_items(max(at, 0))) }
+spec fn Sent.whole(self) -> Lines { lines_of(@text).at_end() }
+spec fn Sent.is_readable(self) -> Bool { @whole().has_good_rows(@layout.signals.size) }
+
+// Whether the tables are right for a trace that was sent `sent`. Nothing is said of one that has
+// been deleted, or has failed for having too many violations.
+pub spec fn Traces.stands_for(self, key: TraceKey, sent: Sent) -> Bool {
+  record = @traces.row(key) else return true
+  if record.is_deleted { return true }
+
+  has_layout = identical(@layouts.row(key), some(sent.layout))
+  so_far = sent.lines_before(record.bytes_checked)
+  match record.outcome {
+    none => has_layout
+      and record.bytes_received == sent.text.size
+      and @has_pieces_of(key, sent.text)
+      and (@checkers.row(key) is some(saved) and saved.is_ready_after(sent.layout, so_far))
+      and @has_report_of(key, sent.layout, so_far.rows)
+    some(:done) =>
+      has_layout and sent.is_readable() and @has_report_of(key, sent.layout, sent.whole().rows)
+    some(:failed(:bad_line)) => not sent.is_readable()
+    some(:failed(:too_many_violations)) => true
+  }
+}
+
+spec fn Traces.has_pieces_of(self, key: TraceKey, text: [u8]) -> Bool {
+  every end: Int {
+    if @pieces.row((key.0, key.1, end)) is some(piece) {
+      piece.size <= end <= text.size and piece == text[end - piece.size..end]
+    }
+  }
+}
+
+spec fn Traces.run_at(self, key: TraceKey, first: Int, group: Int) -> Run? {
+  @violations.row((key.0, key.1, first, group))
+}
+
+// Whether the trace's saved violations are exactly its groups' runs, each under its own key.
+spec fn Traces.has_report_of(self, key: TraceKey, of: Layout, rows: [List<u8>]) -> Bool {
+  (every first: Int {
+    every group: Int {
+      if @run_at(key, first, group) is some(run) {
+        0 <= group < of.groups.size
+          and run.first == first
+          and runs_of(of.groups[group], rows).has(run)
+      }
+    }
+  })
+    and every group in 0..of.groups.size {
+      every run in runs_of(of.groups[group], rows) { @run_at(key, run.first, group) == some(run) }
+    }
+}
+
+// Whether `input` is what comes at the byte `from`.
+spec fn Sent.goes_on_with(self, input: Input, from: Int) -> Bool {
+  match input {
+    :bytes(bytes) => 0 <= from < @text.size and bytes.size > 0 and bytes.is_prefix_of(@text[from..])
+    :end_of_trace => from == @text.size
+  }
+}
+
+// Whether `checked` is a right outcome of a turn that began at the byte `from`.
+pub spec fn Sent.leads_to(self, checked: Slice, from: Int) -> Bool {
+  any input: Input {
+    @goes_on_with(input, from) and checked.is_right(@layout, @lines_before(from), input)
+  }
+}
+
+proof fn what_slice_means(sent: Sent, checked: Slice, from: Int) {
+  require sent.leads_to(checked, from)
+
+  spec so_far = sent.lines_before(from)
+  spec after = if from < sent.text.size {
+    sent.lines_before(from + checked.bytes_read)
+  } else {
+    sent.whole()
+  }
+
+  claim if checked.problem is none {
+    checked.leads(sent.layout, so_far, after) and so_far.rows.is_prefix_of(after.rows)
+  }
+
+  claim if checked.problem is some(:bad_line) { not sent.is_readable() }
+
+  width = sent.layout.signals.size
+  prove every input: Input {
+    if sent.goes_on_with(input, from) and checked.is_right(sent.layout, so_far, input) {
+      (if checked.problem is none {
+        checked.leads(sent.layout, so_far, after) and so_far.rows.is_prefix_of(after.rows)
+      }) and if checked.problem is some(:bad_line) { not sent.is_readable() }
+    }
+  } by {
+    if input is :bytes(bytes) {
+      if checked.problem is none {
+        lines.cut_makes_no_difference(Lines {}, sent.text[..from], bytes[..checked.bytes_read])
+        prove sent.text[..from] + bytes[..checked.bytes_read]
+          == sent.text[..from + checked.bytes_read]
+        lines.rows_only_grow(so_far, bytes[..checked.bytes_read])
+      }
+
+      if checked.problem is some(:bad_line) {
+        rest = sent.text[from + bytes.size..]
+        lines.cut_makes_no_difference(Lines {}, sent.text[..from], bytes)
+        lines.cut_makes_no_difference(Lines {}, sent.text[..from] + bytes, rest)
+        prove sent.text[..from] + bytes + rest == sent.text
+        lines.stays_spoiled(so_far.after(bytes), rest, width)
+      }
+    }
+  }
+}
+
+// Whether this is `before`, with each of `found` put under its first cycle and its group.
+spec fn Traces.has_saved(self, before: Traces, key: TraceKey, found: [Violation]) -> Bool {
+  (every each in found {
+    @run_at(key, each.run.first, each.group) is some(run)
+      and run.first == each.run.first
+      and found.has(Violation { group: each.group, run })
+  })
+    and every first: Int {
+      every group: Int {
+        @run_at(key, first, group) == before.run_at(key, first, group)
+          or any each in found { each.run.first == first and each.group == group }
+      }
+    }
+}
+
+proof fn saving_updates_report(
+  before: Traces,
+  after: Traces,
+  key: TraceKey,
+  found: [Violation],
+  of: Layout,
+  rows_before: [List<u8>],
+  rows: [List<u8>],
+) {
+  require rows_before.is_prefix_of(rows), rows.size <= runs.max_cycles
+  require before.has_report_of(key, of, rows_before), is_update(found, of, rows_before, rows)
+  require after.has_saved(before, key, found)
+  claim after.has_report_of(key, of, rows)
+
+  prove every group in 0..of.groups.size {
+    every run in runs_of(of.groups[group], rows) {
+      after.run_at(key, run.first, group) == some(run)
+    }
+  } by {
+    if after.run_at(key, run.first, group) is some(saved)
+        and runs_of(of.groups[group], rows).has(saved)
+        and saved.first == run.first {
+      runs.firsts_are_distinct(of.groups[group], rows, run, saved)
+    }
+  }
+
+  prove every group in 0..of.groups.size {
+    every earlier in runs_of(of.groups[group], rows_before) {
+      any run in runs_of(of.groups[group], rows) { run.first == earlier.first }
+    }
+  } by {
+    runs.firsts_stay(of.groups[group], rows_before, rows)
+  }
+}
