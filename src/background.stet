@@ -7,7 +7,6 @@ import server/rules
 import server/store
 import server/work_queue
 import ./core/rota { Rota, TraceKey }
-import ./core/slice
 import ./state { database }
 import ./traces { Turn }
 
@@ -72,9 +71,7 @@ fn sweep(key: TraceKey) {
 }
 
 fn check_next_slice(key: TraceKey, turn: Turn) {
-  checked = cores.compute(() => {
-    slice.check_slice(turn.layout, turn.checker, turn.input, turn.max_violations)
-  }) else fail error.unavailable("the check was canceled")
+  checked = cores.compute(() => turn.check()) else fail error.unavailable("the check was canceled")
 
   database.change(rules.no_caller(), (state, _) => state.traces.save_turn(key, turn.from, checked))
 }

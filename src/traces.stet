@@ -98,6 +98,10 @@ pub fn Traces.for_rig(self, rig: Rig, id: Str) -> Trace {
 }
 
 pub fn Traces.open(edit self, edit tx: Tx, rig: Rig, name: Str, layout: Layout) -> TraceView {
+  claim if succeeds and (old self).has_no_stray_rows() {
+    @stands_for((rig.team, result.id), Sent { layout, text: [] })
+  }
+
   if @traces.count_under(rig.team) >= max_traces_per_team {
     fail error.conflict("A team can keep {max_traces_per_team} traces.", code: "too_many_traces")
   }
@@ -111,6 +115,14 @@ pub fn Traces.open(edit self, edit tx: Tx, rig: Rig, name: Str, layout: Layout) 
 }
 
 pub fn Traces.add_chunk(edit self, rig: Rig, id: Str, number: Size, chunk: Chunk) -> TraceView {
+  // The next chunk goes on the end of what was sent, and a retry adds nothing.
+  claim every sent: Sent {
+    if succeeds and (old self).stands_for((rig.team, id), sent) {
+      spec is_next = (old @traces).row((rig.team, id)) is some(earlier) and earlier.chunks == number
+      @stands_for((rig.team, id), if is_next { sent.and_then(chunk.bytes) } else { sent })
+    }
+  }
+
   uploading = @for_rig(rig, id)
   uploading.check_chunk(number)
   if number < uploading.chunks {
@@ -131,24 +143,49 @@ fn Traces.append(
   chunk: Chunk,
   team_quota: Int = max_unchecked_bytes_per_team,
 ) {
+  claim every sent: Sent {
+    if succeeds and (old self).stands_for(key, sent) {
+      @stands_for(key, sent.and_then(chunk.bytes))
+    }
+  }
+
   (team, id) = key
   if @total_kept_by(team, kept => kept.bytes_received - kept.bytes_checked) + chunk.bytes.size
       > team_quota {
     fail error.new(429, "The team's checks are behind. Send it again later.", code: "backlog_full")
   }
 
-  var uploading = @find(team, id), end: Int = uploading.bytes_received
+  var uploading = @find(team, id)
   @chunk_hashes.insert((team, id, uploading.chunks), chunk.hash)
-  for piece in chunk.bytes.chunks(piece_bytes) {
-    end += piece.size
-    @pieces.insert((team, id, end), piece)
-  }
-
+  @save_pieces(key, uploading.bytes_received, chunk.bytes)
   uploading.add_chunk(chunk.bytes.size)
   @traces.put(key, uploading)
 }
 
+fn Traces.save_pieces(edit self, key: TraceKey, start: Size, bytes: [u8]) {
+  claim every sent: Sent {
+    if sent.text.size == start and (old self).has_pieces_of(key, sent.text) {
+      @has_pieces_of(key, sent.text + bytes)
+    }
+  }
+
+  for at in 0..bytes.size by piece_bytes {
+    invariant every sent: Sent {
+      if sent.text.size == start and (old self).has_pieces_of(key, sent.text) {
+        @has_pieces_of(key, sent.text + bytes)
+      }
+    }
+
+    piece = bytes[at..].first_items(piece_bytes)
+    @pieces.insert((key.0, key.1, start + at + piece.size), piece)
+  }
+}
+
 pub fn Traces.finish_upload(edit self, rig: Rig, id: Str, chunks_sent: Size) -> TraceView {
+  claim every sent: Sent {
+    if (old self).stands_for((rig.team, id), sent) { @stands_for((rig.team, id), sent) }
+  }
+
   var uploaded = @for_rig(rig, id)
   uploaded.finish_upload(chunks_sent)
   @traces.put((rig.team, id), uploaded)
@@ -180,10 +217,34 @@ pub fn Traces.report_page(
   cursor: Str,
   limit: Int,
 ) -> store.Page<ViolationView> {
+  // Each item is one of the runs of all that the rig sent.
+  claim every sent: Sent {
+    if succeeds and @stands_for((engineer.team, id), sent) {
+      every item in result.items { sent.has_violation(item) }
+    }
+  }
+
   @for_engineer(engineer, id).require_report()
   layout = @layouts.get((engineer.team, id)) else panic("a trace has a layout")
   rows = @violations.all().under((engineer.team, id))
-  rows.page(cursor, limit, ((_, _, _, group), run) => ViolationView(layout, group, run))
+  page = rows.page(cursor, limit, ((_, _, _, group), run) => page_item(layout, group, run))
+  prove every item in page.items { @has_row_for(item, (engineer.team, id), layout) }
+  prove every sent: Sent {
+    every item in page.items {
+      if @stands_for((engineer.team, id), sent) { sent.has_violation(item) }
+    }
+  } by {
+    saved_rows_are_true(self, (engineer.team, id), sent, item)
+  }
+
+  page
+}
+
+// This is never none. A proof can only follow `page` through a function that returns an optional.
+fn page_item(layout: Layout, group: Int, run: Run) -> ViolationView? {
+  claim result is some(shown) and shown.describes(layout, group, run)
+
+  ViolationView(layout, group, run)
 }
 
 // ## For the background checks
@@ -195,8 +256,21 @@ pub fn Traces.waiting(self) -> List<TraceKey> { @traces.all_by(it => it.waiting)
 // What one turn starts from. `from` is how many of the trace's bytes have been checked.
 pub data Turn { from: Size, input: Input, layout: Layout, checker: Checker, max_violations: Int }
 
+pub fn Turn.check(self) -> Slice {
+  claim every sent: Sent {
+    if @is_part_of(sent) { sent.leads_to(result, @from) }
+  }
+
+  slice.check_slice(@layout, @checker, @input, @max_violations)
+}
+
 // Returns none if there's nothing to check.
 pub fn Traces.next_turn(self, key: TraceKey, team_quota: Int = max_violations_per_team) -> Turn? {
+  claim (result is not none) == (@traces.row(key) is some(record) and record.needs_checking())
+  claim every sent: Sent {
+    if result is some(turn) and @stands_for(key, sent) { turn.is_part_of(sent) }
+  }
+
   current = try @traces.get(key)
   if not current.needs_checking() { return none }
 
@@ -212,11 +286,20 @@ pub fn Traces.next_turn(self, key: TraceKey, team_quota: Int = max_violations_pe
 }
 
 fn Traces.next_input(self, key: TraceKey, of: Trace) -> Input {
+  claim every sent: Sent {
+    if sent.text.size == of.bytes_received and @has_pieces_of(key, sent.text) {
+      sent.goes_on_with(result, of.bytes_checked)
+    }
+  }
+
   if of.bytes_checked == of.bytes_received { return :end_of_trace }
 
   rest = @pieces.all().under(key).after((key.0, key.1, of.bytes_checked))
   [((_, _, end), piece)] = rest.limit(1).to_list() else panic("unchecked bytes are kept")
-  :bytes(piece.last_items(end - of.bytes_checked))
+  prove @pieces.row((key.0, key.1, end)) == some(piece)
+  unread = end - of.bytes_checked
+  if not 0 < unread <= piece.size { panic("no piece is skipped") }
+  :bytes(piece.last_items(unread))
 }
 
 // Saves what a turn found, unless the trace has moved on since the turn began at `from`.
@@ -277,6 +360,10 @@ fn Traces.save_violations(edit self, key: TraceKey, found: [Violation]) {
 
 // Removes a batch of what a failed or deleted trace has left behind.
 pub fn Traces.sweep(edit self, key: TraceKey) {
+  claim every sent: Sent {
+    if (old self).stands_for(key, sent) { @stands_for(key, sent) }
+  }
+
   var current = @traces.get(key) else return
   if not current.needs_sweeping() { return }
 

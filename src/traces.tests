@@ -1,7 +1,6 @@
 import server/saved_state
 import ./access { fake_engineer, fake_rig }
 import ./core/group { Group }
-import ./core/slice
 import ./model { Sample }
 import ./trace { Outcome }
 
@@ -23,10 +22,6 @@ fn Traces.add_uploaded(edit self, at: TraceKey, chunk: Str) {
   @add_empty(at)
   @append(at, Chunk(chunk))
   expect @traces.update(at, row => row.finish_upload(1))
-}
-
-fn Turn.check(self) -> Slice {
-  slice.check_slice(@layout, @checker, @input, @max_violations)
 }
 
 fn Traces.check_all(edit self, at: TraceKey, team_quota: Int = max_violations_per_team) {

@@ -7,9 +7,29 @@ part of traces
 // chunks were cut, so neither can the report.
 pub spec data Sent { layout: Layout, text: List<u8> }
 
+pub spec fn Sent.and_then(self, chunk: [u8]) -> Sent { Sent { ..self, text: @text + chunk } }
 spec fn Sent.lines_before(self, at: Int) -> Lines { lines_of(@text.first_items(max(at, 0))) }
 spec fn Sent.whole(self) -> Lines { lines_of(@text).at_end() }
 spec fn Sent.is_readable(self) -> Bool { @whole().has_good_rows(@layout.signals.size) }
+
+// Whether `shown` is one of the violations in the whole trace.
+pub spec fn Sent.has_violation(self, shown: ViolationView) -> Bool {
+  any group in 0..@layout.groups.size {
+    any run in runs_of(@layout.groups[group], @whole().rows) {
+      shown.describes(@layout, group, run)
+    }
+  }
+}
+
+// Whether no piece or violation has outlived its trace, for a new trace to inherit.
+pub spec fn Traces.has_no_stray_rows(self) -> Bool {
+  (every key: (Text, Text, Int) {
+    @pieces.row(key) is none or @traces.row((key.0, key.1)) is not none
+  })
+    and every key: (Text, Text, Int, Int) {
+      @violations.row(key) is none or @traces.row((key.0, key.1)) is not none
+    }
+}
 
 // Whether the tables are right for a trace that was sent `sent`. Nothing is said of one that has
 // been deleted, or has failed for having too many violations.
@@ -66,6 +86,12 @@ spec fn Sent.goes_on_with(self, input: Input, from: Int) -> Bool {
     :bytes(bytes) => 0 <= from < @text.size and bytes.size > 0 and bytes.is_prefix_of(@text[from..])
     :end_of_trace => from == @text.size
   }
+}
+
+pub spec fn Turn.is_part_of(self, sent: Sent) -> Bool {
+  identical(@layout, sent.layout)
+    and @checker.is_ready_after(sent.layout, sent.lines_before(@from))
+    and sent.goes_on_with(@input, @from)
 }
 
 // Whether `checked` is a right outcome of a turn that began at the byte `from`.
@@ -165,5 +191,31 @@ proof fn saving_updates_report(
     }
   } by {
     runs.firsts_stay(of.groups[group], rows_before, rows)
+  }
+}
+
+spec fn Traces.has_row_for(self, shown: ViolationView, key: TraceKey, of: Layout) -> Bool {
+  any at: (Text, Text, Int, Int) {
+    at.0 == key.0
+      and at.1 == key.1
+      and @violations.row(at) is some(run)
+      and shown.describes(of, at.3, run)
+  }
+}
+
+proof fn saved_rows_are_true(all: Traces, key: TraceKey, sent: Sent, shown: ViolationView) {
+  require all.has_report_of(key, sent.layout, sent.whole().rows),
+    all.has_row_for(shown, key, sent.layout)
+  claim sent.has_violation(shown)
+
+  prove every at: (Text, Text, Int, Int) {
+    if at.0 == key.0
+        and at.1 == key.1
+        and all.violations.row(at) is some(run)
+        and shown.describes(sent.layout, at.3, run) {
+      sent.has_violation(shown)
+    }
+  } by {
+    prove all.run_at(key, at.2, at.3) == all.violations.row(at)
   }
 }

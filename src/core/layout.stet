@@ -52,10 +52,9 @@ spec fn are_members(names: [SignalName], signals: [SignalName]) -> Bool {
 
 // Whether `members` are the positions of `names` among `signals`, in the same order.
 spec fn points_to(members: [Size], names: [SignalName], signals: [SignalName]) -> Bool {
-  members.size == names.size
-    and every at in 0..members.size {
-      members[at] < signals.size and signals[members[at]] == names[at]
-    }
+  members.size == names.size and every at in 0..members.size {
+    members[at] < signals.size and signals[members[at]] == names[at]
+  }
 }
 
 spec fn is_resolved(resolved: Group, named: NamedGroup, signals: [SignalName]) -> Bool {
@@ -74,10 +73,9 @@ pub fn Layout.new(signals: SignalNames, named_groups: NamedGroups) -> Layout {
   }
 
   claim if succeeds {
-    result.groups.size == named_groups.size
-      and every at in 0..named_groups.size {
-        is_resolved(result.groups[at], named_groups[at], signals)
-      }
+    result.groups.size == named_groups.size and every at in 0..named_groups.size {
+      is_resolved(result.groups[at], named_groups[at], signals)
+    }
   }
 
   // A signal that was listed twice would be reported as high together with itself.
@@ -96,7 +94,10 @@ pub fn Layout.new(signals: SignalNames, named_groups: NamedGroups) -> Layout {
   var names = Set<Text>(), groups = List<Group>()
   for at, named in named_groups {
     invariant is_consistent(signals, named_groups[..at]) and groups.size == at
-    invariant every name: Text { names.has(name) == any i in 0..at { named_groups[i].name == name } }
+    invariant every name: Text {
+      names.has(name) == any i in 0..at { named_groups[i].name == name }
+    }
+
     invariant every i in 0..at { is_resolved(groups[i], named_groups[i], signals) }
 
     if names.has(named.name) { fail Mistake.repeated_group(at) }
@@ -121,7 +122,9 @@ fn find_members(
 ) -> List<Size> {
   proved require is_index(positions, signals)
   claim succeeds == are_members(names, signals)
-  claim if succeeds { points_to(result, names, signals) and group.has_no_repeats(result) }
+  claim if succeeds {
+    points_to(result, names, signals) and group.has_no_repeats(result)
+  }
 
   var members = List<Size>(), seen = Set<Size>()
   for at, name in names {
