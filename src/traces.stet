@@ -90,7 +90,11 @@ fn Traces.total_kept_by(self, team: Str, amount: fn(Trace) -> Int) -> Int {
 
 // A rig sees only the traces that it opened.
 pub fn Traces.for_rig(self, rig: Rig, id: Str) -> Trace {
-  claim if succeeds { result.rig_id == rig.id }
+  claim succeeds
+    == (@traces.row((rig.team, id)) is some(own) and not own.is_deleted and own.rig_id == rig.id)
+  claim if succeeds {
+    result.rig_id == rig.id and @traces.row((rig.team, id)) == some(result)
+  }
 
   found = @find(rig.team, id)
   if found.rig_id != rig.id { fail error.not_found() }
@@ -98,6 +102,7 @@ pub fn Traces.for_rig(self, rig: Rig, id: Str) -> Trace {
 }
 
 pub fn Traces.open(edit self, edit tx: Tx, rig: Rig, name: Str, layout: Layout) -> TraceView {
+  claim if succeeds { @differs_only_in(old self, (rig.team, result.id)) }
   claim if succeeds and (old self).has_no_stray_rows() {
     @stands_for((rig.team, result.id), Sent { layout, text: [] })
   }
@@ -115,6 +120,8 @@ pub fn Traces.open(edit self, edit tx: Tx, rig: Rig, name: Str, layout: Layout) 
 }
 
 pub fn Traces.add_chunk(edit self, rig: Rig, id: Str, number: Size, chunk: Chunk) -> TraceView {
+  claim @differs_only_in(old self, (rig.team, id))
+
   // The next chunk goes on the end of what was sent, and a retry adds nothing.
   claim every sent: Sent {
     if succeeds and (old self).stands_for((rig.team, id), sent) {
@@ -143,6 +150,7 @@ fn Traces.append(
   chunk: Chunk,
   team_quota: Int = max_unchecked_bytes_per_team,
 ) {
+  claim @differs_only_in(old self, key)
   claim every sent: Sent {
     if succeeds and (old self).stands_for(key, sent) {
       @stands_for(key, sent.and_then(chunk.bytes))
@@ -163,6 +171,7 @@ fn Traces.append(
 }
 
 fn Traces.save_pieces(edit self, key: TraceKey, start: Size, bytes: [u8]) {
+  claim @differs_only_in(old self, key)
   claim every sent: Sent {
     if sent.text.size == start and (old self).has_pieces_of(key, sent.text) {
       @has_pieces_of(key, sent.text + bytes)
@@ -170,6 +179,7 @@ fn Traces.save_pieces(edit self, key: TraceKey, start: Size, bytes: [u8]) {
   }
 
   for at in 0..bytes.size by piece_bytes {
+    invariant @differs_only_in(old self, key)
     invariant every sent: Sent {
       if sent.text.size == start and (old self).has_pieces_of(key, sent.text) {
         @has_pieces_of(key, sent.text + bytes)
@@ -182,6 +192,7 @@ fn Traces.save_pieces(edit self, key: TraceKey, start: Size, bytes: [u8]) {
 }
 
 pub fn Traces.finish_upload(edit self, rig: Rig, id: Str, chunks_sent: Size) -> TraceView {
+  claim @differs_only_in(old self, (rig.team, id))
   claim every sent: Sent {
     if (old self).stands_for((rig.team, id), sent) { @stands_for((rig.team, id), sent) }
   }
@@ -194,16 +205,29 @@ pub fn Traces.finish_upload(edit self, rig: Rig, id: Str, chunks_sent: Size) -> 
 
 // ## For engineers
 
-pub fn Traces.for_engineer(self, engineer: Engineer, id: Str) -> Trace { @find(engineer.team, id) }
+pub fn Traces.for_engineer(self, engineer: Engineer, id: Str) -> Trace {
+  claim succeeds == (@traces.row((engineer.team, id)) is some(own) and not own.is_deleted)
+  claim if succeeds { @traces.row((engineer.team, id)) == some(result) }
+
+  @find(engineer.team, id)
+}
 
 // A page of the team's traces, newest first.
 pub fn Traces.list(self, engineer: Engineer, cursor: Str, limit: Int) -> store.Page<TraceView> {
+  claim every item in result.items {
+    @traces.row((engineer.team, item.id)) is some(own)
+      and not own.is_deleted
+      and item == own.view(item.id)
+  }
+
   @traces.all().under(engineer.team).reversed().page(cursor, limit, ((_, id), row) => {
     if row.is_deleted { none } else { row.view(id) }
   })
 }
 
 pub fn Traces.delete(edit self, engineer: Engineer, id: Str) {
+  claim @differs_only_in(old self, (engineer.team, id))
+
   var unwanted = @for_engineer(engineer, id)
   unwanted.delete()
   @traces.put((engineer.team, id), unwanted)
@@ -217,6 +241,8 @@ pub fn Traces.report_page(
   cursor: Str,
   limit: Int,
 ) -> store.Page<ViolationView> {
+  claim succeeds == (@traces.row((engineer.team, id)) is some(own) and own.has_report())
+
   // Each item is one of the runs of all that the rig sent.
   claim every sent: Sent {
     if succeeds and @stands_for((engineer.team, id), sent) {
@@ -304,6 +330,7 @@ fn Traces.next_input(self, key: TraceKey, of: Trace) -> Input {
 
 // Saves what a turn found, unless the trace has moved on since the turn began at `from`.
 pub fn Traces.save_turn(edit self, key: TraceKey, from: Size, checked: Slice) {
+  claim @differs_only_in(old self, key)
   claim every sent: Sent {
     if (old self).stands_for(key, sent) and sent.leads_to(checked, from) { @stands_for(key, sent) }
   }
@@ -349,10 +376,10 @@ pub fn Traces.save_turn(edit self, key: TraceKey, from: Size, checked: Slice) {
 }
 
 fn Traces.save_violations(edit self, key: TraceKey, found: [Violation]) {
-  claim @has_saved(old self, key, found)
+  claim @has_saved(old self, key, found) and @differs_only_in(old self, key)
 
   for at, each in found {
-    invariant @has_saved(old self, key, found[..at])
+    invariant @has_saved(old self, key, found[..at]) and @differs_only_in(old self, key)
 
     @violations.put((key.0, key.1, each.run.first, each.group), each.run)
   }
@@ -360,6 +387,7 @@ fn Traces.save_violations(edit self, key: TraceKey, found: [Violation]) {
 
 // Removes a batch of what a failed or deleted trace has left behind.
 pub fn Traces.sweep(edit self, key: TraceKey) {
+  claim @differs_only_in(old self, key)
   claim every sent: Sent {
     if (old self).stands_for(key, sent) { @stands_for(key, sent) }
   }

@@ -80,6 +80,35 @@ spec fn Traces.has_report_of(self, key: TraceKey, of: Layout, rows: [List<u8>]) 
     }
 }
 
+// Whether every other trace, of any team, has just the rows that it had `before`.
+pub spec fn Traces.differs_only_in(self, before: Traces, key: TraceKey) -> Bool {
+  (every at: TraceKey {
+    at == key
+      or (identical(@traces.row(at), before.traces.row(at))
+        and identical(@layouts.row(at), before.layouts.row(at))
+        and identical(@checkers.row(at), before.checkers.row(at)))
+  })
+    and (every at: (Text, Text, Int) {
+      (at.0, at.1) == key
+        or (identical(@chunk_hashes.row(at), before.chunk_hashes.row(at))
+          and identical(@pieces.row(at), before.pieces.row(at)))
+    })
+    and every at: (Text, Text, Int, Int) {
+      (at.0, at.1) == key or identical(@violations.row(at), before.violations.row(at))
+    }
+}
+
+pub proof fn other_traces_stay_right(
+  before: Traces,
+  after: Traces,
+  changed: TraceKey,
+  key: TraceKey,
+  sent: Sent,
+) {
+  require key != changed, after.differs_only_in(before, changed), before.stands_for(key, sent)
+  claim after.stands_for(key, sent)
+}
+
 // Whether `input` is what comes at the byte `from`.
 spec fn Sent.goes_on_with(self, input: Input, from: Int) -> Bool {
   match input {
@@ -99,6 +128,23 @@ pub spec fn Sent.leads_to(self, checked: Slice, from: Int) -> Bool {
   any input: Input {
     @goes_on_with(input, from) and checked.is_right(@layout, @lines_before(from), input)
   }
+}
+
+// A turn is read from the tables as they were `then`, and saved in the tables as they are `now`, as
+// in background.stet. The rig may have sent `more` meanwhile, unless it had finished.
+pub fn turn_keeps_trace_right(
+  then: Traces,
+  edit now: Traces,
+  key: TraceKey,
+  sent: ProofOnly<Sent>,
+  more: [u8],
+) -> ProofOnly<Bool> {
+  proved require then.stands_for(key, sent) and now.stands_for(key, sent.and_then(more))
+  proved require more.size == 0 or then.traces.row(key)?.is_uploaded == some(false)
+  claim result
+
+  if then.next_turn(key) is some(turn) { now.save_turn(key, turn.from, turn.check()) }
+  proof_only(now.stands_for(key, sent.and_then(more)))
 }
 
 proof fn what_slice_means(sent: Sent, checked: Slice, from: Int) {
