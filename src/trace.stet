@@ -124,6 +124,14 @@ pub fn Trace.require_report(self) {
   }
 }
 
+// Whether a trace that had ended still has that outcome and those counts, and a deleted one is
+// still deleted. Otherwise a report could be deleted, changed and brought back.
+pub fn Trace.keeps_ending_of(self, earlier: Trace) -> Bool {
+  (@is_deleted or not earlier.is_deleted)
+    and (earlier.outcome is none
+      or (@outcome, @cycles, @violations) == (earlier.outcome, earlier.cycles, earlier.violations))
+}
+
 // ## Removing
 // A trace may have too many chunks and violations for one change, so its turns sweep them away.
 

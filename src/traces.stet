@@ -55,18 +55,39 @@ pub Traces is store.Tables
 pub fn Traces.new() -> Traces { Traces {} }
 
 pub fn Traces.check_rules(self, before: Traces, edit tx: Tx) {
+  // A report is its violations, the layout that gives them their names, and its trace's outcome.
   report_is_final = @violations.all_changes(before.violations, ((team, id, _, _), _, _) => {
     not (before.traces.get((team, id)) is some(earlier) and earlier.has_report())
   })
 
-  tx.guard_rule("a finished report never changes", report_is_final)
+  kept_report = tx.keeps_rule("a finished report never changes", report_is_final)
+  proved require kept_report
+
+  layout_is_fixed = @layouts.all_changes(before.layouts, (key, _, _) => {
+    earlier = before.traces.get(key) else return true
+    earlier.is_discarded()
+  })
+
+  kept_layout = tx.keeps_rule("a trace keeps the layout that it was opened with", layout_is_fixed)
+  proved require kept_layout
+
+  outcome_is_final = @traces.all_changes(before.traces, (_, old_row, new_row) => {
+    earlier = old_row else return true
+    later = new_row else return earlier.is_deleted
+    later.keeps_ending_of(earlier)
+  })
+
+  kept_outcome = tx.keeps_rule("a trace's outcome stands until it's deleted", outcome_is_final)
+  proved require kept_outcome
 
   nothing_unchecked_is_lost = @pieces.all_changes(before.pieces, ((team, id, end), earlier, _) => {
     owner = @traces.get((team, id)) else return true
     earlier is none or end <= owner.bytes_checked or owner.is_discarded()
   })
 
-  tx.guard_rule("a chunk is kept as it came until it's been checked", nothing_unchecked_is_lost)
+  kept_chunks =
+    tx.keeps_rule("a chunk is kept as it came until it's been checked", nothing_unchecked_is_lost)
+  proved require kept_chunks
 }
 
 fn Traces.find(self, team: Str, id: Str) -> Trace {

@@ -190,6 +190,7 @@ test "two traces' reports match the model, however their chunks and turns are mi
 
 fn is_allowed(before: Traces, make_edit: fn(edit Traces)) -> Bool {
   var after = copy before, tx = saved_state.fake_tx("", Moment.epoch())
+  tx.skip_proof()
   make_edit(edit after)
   after.check_rules(before, edit tx)
   tx.broken_rule is none
@@ -205,6 +206,42 @@ test "a finished report can't gain or lose a violation, until its trace is delet
 
   all.mark_deleted(key)
   expect is_allowed(all, after => after.sweep(key))
+}
+
+test "a trace's layout can't change, until it's deleted" {
+  var all = Traces()
+  all.add_uploaded(key, "0\n")
+  if each(true, false) { all.check_all(key) }
+  renamed = Layout { ..one_signal, signals: ["b"] }
+  expect not is_allowed(all, after => after.layouts.put(key, renamed))
+  expect not is_allowed(all, after => after.layouts.remove(key))
+
+  all.mark_deleted(key)
+  expect is_allowed(all, after => after.sweep_all())
+}
+
+test "an outcome and its counts can't change, and a deleted trace can't come back" {
+  var all = Traces()
+  for (id, chunk) in [
+    ("done", "0\n"),
+    ("failed", "0\nx\n"),
+    ("longer", "0\n0\n"),
+    ("clean", "1\n"),
+  ] {
+    all.add_uploaded(("team", id), chunk)
+    all.check_all(("team", id))
+  }
+
+  all.add_uploaded(("team", "unchecked"), "0\n")
+  ended = ("team", each("done", "failed"))
+  original = all.traces.get(ended) else panic("it was added")
+  for at, row in all.traces.all().to_map() {
+    expect is_allowed(all, after => after.traces.put(ended, row)) == (at == ended)
+  }
+
+  expect not is_allowed(all, after => after.traces.remove(ended))
+  all.mark_deleted(ended)
+  expect not is_allowed(all, after => after.traces.put(ended, original))
 }
 
 test "a chunk can't be dropped before it's checked" {

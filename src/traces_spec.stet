@@ -31,6 +31,8 @@ pub spec fn Traces.has_no_stray_rows(self) -> Bool {
     }
 }
 
+pub proof fn starts_without_stray_rows() { claim Traces.new().has_no_stray_rows() }
+
 // Whether the tables are right for a trace that was sent `sent`. Nothing is said of one that has
 // been deleted, or has failed for having too many violations.
 pub spec fn Traces.stands_for(self, key: TraceKey, sent: Sent) -> Bool {
