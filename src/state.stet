@@ -16,6 +16,7 @@ pub State is saved_state.Stored {
     State { teams, traces } = after  // A new part won't compile until it's listed here.
     teams.check_rules(before.teams, edit tx)
     traces.check_rules(before.traces, edit tx)
+    traces.check_access(before.traces, before.teams, edit tx)
 
     // `Traces.open` relies on this, which is proved and never runs. Having such a line here also
     // passes the parts' own on to each change. Without one, they'd have to hold of any two states.

@@ -40,7 +40,8 @@ pub fn Teams.check_rules(self, before: Teams, edit tx: Tx) {
     before.has_engineer(team, tx.user_id) or not before.teams.has(team)
   })
 
-  tx.guard_rule("only a team's engineers change who is in it", only_insiders)
+  kept_insiders = tx.keeps_rule("only a team's engineers change who is in it", only_insiders)
+  proved require kept_insiders
 
   // Its rigs could go on uploading, and nobody could stop them.
   never_empty = @seats.all_changes(before.seats, ((team, _), _, _) => @seats.count_under(team) > 0)
@@ -48,6 +49,9 @@ pub fn Teams.check_rules(self, before: Teams, edit tx: Tx) {
 }
 
 pub fn Teams.has_engineer(self, team: Str, engineer_id: Str) -> Bool {
+  // The checks and the rules both call this, so only this claim would notice a mistake in it.
+  claim result == (@seats.row((team, engineer_id)) is not none)
+
   @seats.has((team, engineer_id))
 }
 

@@ -85,6 +85,11 @@ pub fn Trace.finish_upload(edit self, chunks_sent: Size) {
   @is_uploaded = true
 }
 
+pub fn Trace.has_upload_of(self, other: Trace) -> Bool {
+  (@chunks, @bytes_received, @is_uploaded)
+    == (other.chunks, other.bytes_received, other.is_uploaded)
+}
+
 // ## Checking
 
 // Chunks are checked as they arrive. The end of the trace takes one more turn.

@@ -3,6 +3,7 @@ part traces_spec
 
 import error
 import sha256
+import server/api_keys
 import server/saved_state { Tx }
 import server/store
 import ./access { Engineer, Rig }
@@ -12,6 +13,7 @@ import ./core/lines { Lines, lines_of }
 import ./core/rota { TraceKey }
 import ./core/runs { Run, runs_of }
 import ./core/slice { Input, Slice }
+import ./teams { Teams }
 import ./trace { Trace, TraceView }
 import ./violation_view { ViolationView }
 
@@ -88,6 +90,31 @@ pub fn Traces.check_rules(self, before: Traces, edit tx: Tx) {
   kept_chunks =
     tx.keeps_rule("a chunk is kept as it came until it's been checked", nothing_unchecked_is_lost)
   proved require kept_chunks
+}
+
+// Who may change a trace. `teams` is as it was before the change.
+pub fn Traces.check_access(self, before: Traces, teams: Teams, edit tx: Tx) {
+  deleted_by_insider = @traces.all_changes(before.traces, ((team, _), old_row, new_row) => {
+    is_deletion = new_row?.is_deleted == true and old_row?.is_deleted != true
+    not is_deletion or teams.has_engineer(team, tx.user_id)
+  })
+
+  kept_deletion = tx.keeps_rule("only a team's engineers delete its traces", deleted_by_insider)
+  proved require kept_deletion
+
+  // This one isn't proved, since a proof doesn't know that a key's caller is the change's user.
+  sent_by_own_rig = @traces.all_changes(before.traces, ((team, _), old_row, new_row) => {
+    later = new_row else return true
+    is_by_rig = tx.user_id == "key:{later.rig_id}"
+    match old_row {
+      none =>
+        is_by_rig and api_keys.list(tx.members, :team(team)).any(key => key.id == later.rig_id)
+      some(earlier) =>
+        later.rig_id == earlier.rig_id and (is_by_rig or later.has_upload_of(earlier))
+    }
+  })
+
+  tx.guard_rule("only a team's rig opens a trace, and only that rig uploads it", sent_by_own_rig)
 }
 
 fn Traces.find(self, team: Str, id: Str) -> Trace {

@@ -250,3 +250,31 @@ test "a chunk can't be dropped before it's checked" {
   expect not is_allowed(all, after => after.pieces.remove((key.0, key.1, 2)))
   expect is_allowed(all, after => after.check_all(key))
 }
+
+// `user` makes the edit. The engineers of "team" are just ann.
+fn may(user: Str, before: Traces, make_edit: fn(edit Traces)) -> Bool {
+  var teams = Teams(), after = copy before, tx = saved_state.fake_tx(user, Moment.epoch())
+  teams.add_engineer(fake_engineer("team"), "ann", tx.now)
+  teams.add_engineer(fake_engineer("other team"), "bo", tx.now)
+  tx.skip_proof()
+  make_edit(edit after)
+  after.check_access(before, teams, edit tx)
+  tx.broken_rule is none
+}
+
+test "only its team's engineers may delete a trace, and only its own rig may add to it" {
+  var all = Traces()
+  all.add_empty(key)
+  user = each("ann", "bo", "key:rig id", "key:other rig", "")
+  is_own_rig = user == "key:rig id"
+  expect may(user, all, after => after.mark_deleted(key)) == (user == "ann")
+  expect may(user, all, after => after.append(key, Chunk(each("", "0\n")))) == is_own_rig
+  expect may(user, all, after => { _ = after.finish_upload(fake_rig("team"), key.1, 0) })
+    == is_own_rig
+
+  taken_over = Trace("t", "other rig", "rig", Moment.epoch())
+  expect not may(user, all, after => after.traces.put(key, taken_over))
+
+  // No key here belongs to the team. The scenes open traces with keys that do.
+  expect not may(user, all, after => after.add_empty(other))
+}

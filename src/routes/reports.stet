@@ -37,7 +37,7 @@ fn show(caller: SignedIn<Text>, team: Str, id: Str) -> TraceView {
 
 fn delete(caller: SignedIn<Text>, request: Request, team: Str, id: Str) -> Response {
   database.write(request, caller, (state, tx) => {
-    state.traces.delete(access.engineer(state.teams, caller, team), id)
+    state.traces.delete(access.acting_engineer(state.teams, tx, team), id)
     tx.allow_when_full()
     http.empty(204)
   })

@@ -36,8 +36,8 @@ fn create(caller: SignedIn<Text>, request: Request, team: Str, new: NewRig) -> R
     new.name,
     database,
     password_grace: 10m,
-    (state, _, key) => {
-      _ = access.engineer(state.teams, caller, team)
+    (state, tx, key) => {
+      _ = access.acting_engineer(state.teams, tx, team)
       Created(view(key)).respond()
     },
     rights: :team(team),
@@ -53,7 +53,7 @@ fn list(caller: SignedIn<Text>, team: Str) -> RigList {
 
 fn revoke(caller: SignedIn<Text>, request: Request, team: Str, id: Str) -> Response {
   database.write(request, caller, (state, tx) => {
-    engineer = access.engineer(state.teams, caller, team)
+    engineer = access.acting_engineer(state.teams, tx, team)
     api_keys.revoke(edit tx, :team(engineer.team), id)
     http.empty(204)
   })

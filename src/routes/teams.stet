@@ -35,7 +35,7 @@ fn list(caller: SignedIn<Text>, request: Request) -> TeamList {
 
 fn add_engineer(caller: SignedIn<Text>, request: Request, team: Str, new: NewEngineer) -> Response {
   database.write(request, caller, (state, tx) => {
-    engineer = access.engineer(state.teams, caller, team)
+    engineer = access.acting_engineer(state.teams, tx, team)
     member = error.check_field("name", tx.members.by_name(new.name), "nobody has that name")
     state.teams.add_engineer(engineer, member.id, tx.now)
     Created(Named { id: member.id, name: member.name }).respond()
@@ -57,7 +57,7 @@ fn list_engineers(caller: SignedIn<Text>, request: Request, team: Str) -> Engine
 
 fn remove_engineer(caller: SignedIn<Text>, request: Request, team: Str, id: Str) -> Response {
   database.write(request, caller, (state, tx) => {
-    state.teams.remove_engineer(access.engineer(state.teams, caller, team), id)
+    state.teams.remove_engineer(access.acting_engineer(state.teams, tx, team), id)
     tx.withhold_stored_responses(id)
     tx.allow_when_full()
     http.empty(204)
