@@ -168,6 +168,55 @@ test "a trace is seen by the rig that opened it and by the team's engineers" {
   })
 }
 
+test "a revoked rig can't see or add to its own traces, and nor can a new rig of the same name" {
+  with_server(() => {
+    bench = set_up_bench("ann")
+    (rig, key) = bench.add_rig("rig")
+    (done, unfinished) = (upload(rig, [example]), open_trace(rig))
+    expect put_chunk(rig, unfinished, 0, example).status() == 200
+    retrying = rig.with_header("idempotency-key", "first try")
+    expect retrying.post("/traces", new_trace("t")).status() == 201
+
+    expect bench.engineer.delete(key).status() == 204
+    if each(true, false) {
+      kill()
+      start([])
+    }
+
+    expect retrying.post("/traces", new_trace("t")).status() == 401
+    for (client, refusal) in [(rig, 401), (bench.add_rig("rig").0, 404)] {
+      for path in [done, unfinished] {
+        expect client.get(path).status() == refusal and finish(client, path, 1).status() == refusal
+        for number in 0..2 {
+          expect put_chunk(client, path, number, example).status() == refusal
+        }
+      }
+    }
+
+    left = bench.engineer.get(bench.path + unfinished)
+    expect left.text_at("status") == "uploading" and left.int_at("chunks") == 1
+    expect bench.engineer.get("{bench.path}{done}/violations").int_at("violations.size") == 3
+  })
+}
+
+test "a chunk that's still on its way when its rig is revoked isn't taken" {
+  with_server(() => {
+    bench = set_up_bench("ann")
+    (rig, key) = bench.add_rig("rig")
+    path = open_trace(rig)
+    (sent, revoked) = tasks.all(
+      () => put_chunk(rig.with_slow_body(2s), path, 0, example),
+      () => {
+        _ = tasks.sleep(1s)
+        bench.engineer.delete(key)
+      },
+    )
+
+    expect sent.status() == 401 and revoked.status() == 204
+    expect bench.engineer.get(bench.path + path).int_at("chunks") == 0
+  })
+}
+
 test "a team's traces are listed in pages, newest first" {
   with_server(() => {
     bench = set_up_bench("ann")
@@ -542,9 +591,11 @@ fn set_up_customer(name: Str) -> Customer {
     expect bench.engineer.get("{bench.path}{path}/{form}").contains(name)
   }
 
-  _ = open_trace(spare_rig)
+  // A rig sees only its own traces, so the spare is among the people too. Otherwise no id would
+  // work for it before it's revoked, and the test would have nothing to try afterward.
+  expect spare_rig.get(open_trace(spare_rig)).status() == 200
   Customer {
-    people: [bench.engineer, rig],
+    people: [bench.engineer, rig, spare_rig],
     leavers: [
       (spare, bench.engineer.new_request("DELETE", seat, "")),
       (spare_rig, bench.engineer.new_request("DELETE", key, "")),
@@ -570,10 +621,13 @@ test "nobody outside a team can tell that it has a trace" {
   two_worlds.run(with_server, worlds => {
     (bench, stranger) = (set_up_bench("ann"), set_up_bench("bo"))
     ((rig, _), (strange_rig, _)) = (bench.add_rig("rig"), stranger.add_rig("strange rig"))
-    _ = worlds.secretly(
-      owner: bench.engineer,
-      outsiders: [stranger.engineer, strange_rig, anonymous()],
-      () => outcome(rig, upload(rig, [example])),
-    )
+    (_, seat) = bench.add_engineer("cy")
+    outsiders = [stranger.engineer, strange_rig, anonymous()]
+    _ = worlds.secretly(owner: bench.engineer, outsiders, () => outcome(rig, upload(rig, [
+      example,
+    ])))
+
+    // The generated writes can't find an engineer to remove.
+    for outsider in outsiders { _ = outsider.delete(seat) }
   })
 }
