@@ -150,6 +150,31 @@ test "an old session needs the password to create a key" {
   })
 }
 
+test "a team has up to 1,000 rigs, even if two ask for the last place at once" {
+  set_time_limit(2m)
+  with_server(() => {
+    (bench, stranger) = (set_up_bench("ann"), set_up_bench("bo"))
+    (bo, rigs) = (stranger.engineer, "{bench.path}/rigs")
+    (first, first_key) = bench.add_rig("first")
+    for _ in 1..999 {
+      expect bench.engineer.post(rigs, named("rig")).status() == 201
+    }
+
+    statuses = tasks.map_index(2, _ => bench.engineer.post(rigs, named("last")).status())
+    expect statuses.sorted() == [201, 409]
+    expect bench.engineer.post(rigs, named("late")).text_at("error") == "too_many_keys"
+    expect bench.engineer.get(rigs).int_at("rigs.size") == 1_000
+    expect first.post("/traces", new_trace("t")).status() == 201
+
+    // A stranger can't tell that the team is full, and has room of their own.
+    expect bo.post(rigs, named("spy")).status() == 404
+    expect bo.post("{stranger.path}/rigs", named("rig")).status() == 201
+
+    expect bench.engineer.delete(first_key).status() == 204
+    expect bench.engineer.post(rigs, named("late")).status() == 201
+  })
+}
+
 // ## Uploads
 
 test "a trace is seen by the rig that opened it and by the team's engineers" {

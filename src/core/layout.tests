@@ -18,3 +18,12 @@ test "a signal's name may be a path into a design, but has no spaces" {
   expect SignalName.of("top.cpu.state[3]") is not none
   expect SignalName.of(each("", "a b", "a\n")) is none
 }
+
+test "a trace has up to 10,000 signals and 1,000 groups, with names of up to 200 characters" {
+  extra = each(0, 1)
+  fits = extra == 0
+  expect (SignalNames.of(List.filled<SignalName>(10_000 + extra, "a")) is not none) == fits
+  expect (NamedGroups.of(List.filled(1_000 + extra, mutex("x", ["a"]))) is not none) == fits
+  expect (SignalName.of("a".repeat(200 + extra)) is not none) == fits
+  expect (Name.of("é".repeat(200 + extra)) is not none) == fits
+}
