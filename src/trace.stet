@@ -94,6 +94,9 @@ pub fn Trace.has_upload_of(self, other: Trace) -> Bool {
 
 // Chunks are checked as they arrive. The end of the trace takes one more turn.
 pub fn Trace.needs_checking(self) -> Bool {
+  // A rig that has finished never waits for good.
+  claim if @is_uploaded and not @is_deleted { result == (@outcome is none) }
+
   @outcome is none and not @is_deleted and (@bytes_checked < @bytes_received or @is_uploaded)
 }
 

@@ -325,7 +325,14 @@ fn page_item(layout: Layout, group: Int, run: Run) -> ViolationView? {
 // These reach any team's rows, so package.stet keeps them from the routes.
 
 // The traces that need a turn.
-pub fn Traces.waiting(self) -> List<TraceKey> { @traces.all_by(it => it.waiting).keys() }
+pub fn Traces.waiting(self) -> List<TraceKey> {
+  claim every key: TraceKey {
+    result.has(key)
+      == (@traces.row(key) is some(record) and (record.needs_checking() or record.needs_sweeping()))
+  }
+
+  @traces.all_by(it => it.waiting).keys()
+}
 
 // What one turn starts from. `from` is how many of the trace's bytes have been checked.
 pub data Turn { from: Size, input: Input, layout: Layout, checker: Checker, max_violations: Int }
