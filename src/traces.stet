@@ -300,15 +300,27 @@ pub fn Traces.report_page(
 
   @for_engineer(engineer, id).require_report()
   layout = @layouts.get((engineer.team, id)) else panic("a trace has a layout")
-  rows = @violations.all().under((engineer.team, id))
-  page = rows.page(cursor, limit, ((_, _, _, group), run) => page_item(layout, group, run))
-  prove every item in page.items { @has_row_for(item, (engineer.team, id), layout) }
-  prove every sent: Sent {
-    every item in page.items {
-      if @stands_for((engineer.team, id), sent) { sent.has_violation(item) }
+  @page_of_violations((engineer.team, id), layout, cursor, limit)
+}
+
+fn Traces.page_of_violations(
+  self,
+  key: TraceKey,
+  layout: Layout,
+  cursor: Str,
+  limit: Int,
+) -> store.Page<ViolationView> {
+  claim every item in result.items { @has_row_for(item, key, layout) }
+
+  rows = @violations.all().under(key)
+  page = rows.page(cursor, limit, (at, run) => page_item(layout, at.3, run))
+  prove every item in page.items {
+    any at: (Text, Text, Int, Int) {
+      at.0 == key.0
+        and at.1 == key.1
+        and @violations.row(at) is some(run)
+        and identical(page_item(layout, at.3, run), some(item))
     }
-  } by {
-    saved_rows_are_true(self, (engineer.team, id), sent, item)
   }
 
   page

@@ -254,6 +254,8 @@ spec fn Traces.has_row_for(self, shown: ViolationView, key: TraceKey, of: Layout
 proof fn saved_rows_are_true(all: Traces, key: TraceKey, sent: Sent, shown: ViolationView) {
   require all.has_report_of(key, sent.layout, sent.whole().rows),
     all.has_row_for(shown, key, sent.layout)
+
+  about all.has_row_for(shown, key, sent.layout), sent.has_violation(shown)
   claim sent.has_violation(shown)
 
   prove every at: (Text, Text, Int, Int) {
