@@ -227,13 +227,6 @@ fn Traces.save_pieces(edit self, key: TraceKey, start: Size, bytes: [u8]) {
   }
 
   for at in 0..bytes.size by piece_bytes {
-    invariant @differs_only_in(old self, key)
-    invariant every sent: Sent {
-      if sent.text.size == start and (old self).has_pieces_of(key, sent.text) {
-        @has_pieces_of(key, sent.text + bytes)
-      }
-    }
-
     piece = bytes[at..].first_items(piece_bytes)
     @pieces.insert((key.0, key.1, start + at + piece.size), piece)
   }
@@ -445,9 +438,7 @@ pub fn Traces.save_turn(edit self, key: TraceKey, from: Size, checked: Slice) {
 fn Traces.save_violations(edit self, key: TraceKey, found: [Violation]) {
   claim @has_saved(old self, key, found) and @differs_only_in(old self, key)
 
-  for at, each in found {
-    invariant @has_saved(old self, key, found[..at]) and @differs_only_in(old self, key)
-
+  for each in found {
     @violations.put((key.0, key.1, each.run.first, each.group), each.run)
   }
 }

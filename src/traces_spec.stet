@@ -176,16 +176,12 @@ proof fn what_slice_means(sent: Sent, checked: Slice, from: Int) {
     if input is :bytes(bytes) {
       if checked.problem is none {
         lines.cut_makes_no_difference(Lines {}, sent.text[..from], bytes[..checked.bytes_read])
-        prove sent.text[..from] + bytes[..checked.bytes_read]
-          == sent.text[..from + checked.bytes_read]
         lines.rows_only_grow(so_far, bytes[..checked.bytes_read])
       }
 
       if checked.problem is some(:bad_line) {
         rest = sent.text[from + bytes.size..]
-        lines.cut_makes_no_difference(Lines {}, sent.text[..from], bytes)
         lines.cut_makes_no_difference(Lines {}, sent.text[..from] + bytes, rest)
-        prove sent.text[..from] + bytes + rest == sent.text
         lines.stays_spoiled(so_far.after(bytes), rest, width)
       }
     }
@@ -257,15 +253,4 @@ proof fn saved_rows_are_true(all: Traces, key: TraceKey, sent: Sent, shown: Viol
 
   about all.has_row_for(shown, key, sent.layout), sent.has_violation(shown)
   claim sent.has_violation(shown)
-
-  prove every at: (Text, Text, Int, Int) {
-    if at.0 == key.0
-        and at.1 == key.1
-        and all.violations.row(at) is some(run)
-        and shown.describes(sent.layout, at.3, run) {
-      sent.has_violation(shown)
-    }
-  } by {
-    prove all.run_at(key, at.2, at.3) == all.violations.row(at)
-  }
 }

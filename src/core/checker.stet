@@ -79,12 +79,7 @@ pub fn Checker.read_line(edit self, layout: Layout, bytes: [u8]) -> Size {
   // This doesn't wait for the line's end, which may never come. The extra byte is for a CR.
   if @unfinished_line.size + part.size > layout.signals.size + 1 { fail BadLine {} }
 
-  spec start = self
   @unfinished_line.extend(part)
-  prove every history: History {
-    if start.has_checked(layout, history) { @has_checked(layout, history.after(part)) }
-  }
-
   if rest is none { return part.size }
   @end_line(layout)
   part.size + 1
@@ -170,11 +165,6 @@ pub fn Checker.take_violations(edit self) -> List<Violation> {
 
   var found = List<Violation>()
   for at in 0..@runs.size {
-    invariant @runs.size == old @runs.size
-    invariant every i in 0..@runs.size {
-      @runs[i] == if i < at { (old @runs)[i].last_items(1) } else { (old @runs)[i] }
-    }
-
     invariant every each in found { each.group < at and (old @runs)[each.group].has(each.run) }
     invariant every i in 0..at {
       every run in (old @runs)[i] { found.has(Violation { group: i, run }) }

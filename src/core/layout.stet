@@ -98,8 +98,6 @@ pub fn Layout.new(signals: SignalNames, named_groups: NamedGroups) -> Layout {
       names.has(name) == any i in 0..at { named_groups[i].name == name }
     }
 
-    invariant every i in 0..at { is_resolved(groups[i], named_groups[i], signals) }
-
     if names.has(named.name) { fail Mistake.repeated_group(at) }
     names.add(named.name)
     members = find_members(positions, named.signals, at, proof_only(signals))
@@ -130,7 +128,6 @@ fn find_members(
   for at, name in names {
     invariant group.has_no_repeats(members) and every member in members { seen.has(member) }
     invariant every member in seen { members.has(member) }
-    invariant are_members(names[..at], signals) and points_to(members, names[..at], signals)
     invariant every i in 0..at { positions.get(names[i]) == some(members[i]) }
 
     position = positions.get(name) else fail Mistake.unknown_member(group_at, at)

@@ -52,10 +52,7 @@ pub spec fn Lines.is_spoiled(self, width: Int) -> Bool {
 pub proof fn cut_makes_no_difference(lines: Lines, first: [u8], second: [u8]) {
   claim identical(lines.after(first).after(second), lines.after(first + second))
 
-  unfold lines.after(first).after(second)
   if second.size > 0 {
-    unfold lines.after(first + second)
-    prove (first + second)[..first.size + second.size - 1] == first + second[..second.size - 1]
     cut_makes_no_difference(lines, first, second[..second.size - 1])
   }
 }
@@ -67,14 +64,12 @@ pub proof fn stays_on_line(lines: Lines, part: [u8]) {
     unfinished: lines.unfinished + part,
   })
 
-  unfold lines.after(part)
   if part.size > 0 { stays_on_line(lines, part[..part.size - 1]) }
 }
 
 pub proof fn rows_only_grow(lines: Lines, bytes: [u8]) {
   claim lines.rows.is_prefix_of(lines.after(bytes).rows)
 
-  unfold lines.after(bytes)
   if bytes.size > 0 { rows_only_grow(lines, bytes[..bytes.size - 1]) }
 }
 
@@ -84,7 +79,6 @@ pub proof fn stays_spoiled(lines: Lines, bytes: [u8], width: Int) {
   claim lines.after(bytes).is_spoiled(width)
   claim not lines.after(bytes).at_end().has_good_rows(width)
 
-  unfold lines.after(bytes)
   if bytes.size > 0 { stays_spoiled(lines, bytes[..bytes.size - 1], width) }
 }
 
@@ -94,16 +88,12 @@ pub proof fn first_line_of(bytes: [u8], part: [u8], width: Int) {
   require part.is_prefix_of(bytes), not part.has('\n'), width >= 0
   claim every lines: Lines {
     identical(lines.after(part), Lines { rows: lines.rows, unfinished: lines.unfinished + part })
-  } by {
-    stays_on_line(lines, part)
   }
 
   claim every lines: Lines {
     if bytes.get(part.size) == some('\n') {
       identical(lines.after(bytes[..part.size + 1]), lines.after(part).end_line())
     }
-  } by {
-    unfold lines.after(bytes[..part.size + 1])
   }
 
   claim every lines: Lines {
@@ -117,17 +107,12 @@ pub proof fn first_line_of(bytes: [u8], part: [u8], width: Int) {
         and lines.after(bytes[..part.size + 1]).is_spoiled(width) {
       lines.after(bytes).is_spoiled(width)
     }
-  } by {
-    prefix_spoils(lines, bytes, part.size + 1, width)
   }
 }
 
 pub proof fn prefix_spoils(lines: Lines, bytes: [u8], size: Int, width: Int) {
   require 0 <= size <= bytes.size, width >= 0, lines.after(bytes[..size]).is_spoiled(width)
   claim lines.after(bytes).is_spoiled(width)
-
-  cut_makes_no_difference(lines, bytes[..size], bytes[size..])
-  stays_spoiled(lines.after(bytes[..size]), bytes[size..], width)
 }
 
 // Reading on from `at` is like having read from the start.
@@ -135,8 +120,6 @@ pub proof fn going_on_from(bytes: [u8], at: Int) {
   require 0 <= at <= bytes.size
   claim every lines: Lines {
     identical(lines.after(bytes[..at]).after(bytes[at..]), lines.after(bytes))
-  } by {
-    cut_makes_no_difference(lines, bytes[..at], bytes[at..])
   }
 
   claim every lines: Lines {
@@ -146,7 +129,5 @@ pub proof fn going_on_from(bytes: [u8], at: Int) {
         lines.after(bytes[..at + size]),
       )
     }
-  } by {
-    cut_makes_no_difference(lines, bytes[..at], bytes[at..][..size])
   }
 }

@@ -160,7 +160,6 @@ pub proof fn runs_of_is_report(group: Group, rows: [List<u8>]) {
   require rows.size <= max_cycles
   claim is_report(group, faults_of(group, rows), runs_of(group, rows))
 
-  unfold runs_of(group, rows)
   if rows.size > 0 {
     cycle = rows.size - 1
     (faults, before) = (faults_of(group, rows[..cycle]), runs_of(group, rows[..cycle]))
@@ -169,6 +168,7 @@ pub proof fn runs_of_is_report(group: Group, rows: [List<u8>]) {
     if fault_of(group, rows[cycle]) is some(fault) {
       stays_right_if_broken(group, faults, before, cycle, fault)
     } else {
+      // The prover can do without this, but it's the other half of the argument.
       stays_right_if_obeyed(group, faults, before)
     }
   }
@@ -223,10 +223,7 @@ pub proof fn row_keeps_end(group: Group, rows: [List<u8>], row: [u8], kept: [Run
   claim is_end_of(with_row(kept, group, rows.size, row), runs_of(group, rows + [row]), saved)
 
   all = runs_of(group, rows)
-  unfold runs_of(group, rows + [row])
-  prove (rows + [row])[..rows.size] == rows
   if fault_of(group, row) is some(fault) and kept.size > 0 {
-    prove all == all[..all.size - kept.size] + kept
     only_last_run_matters(group, all[..all.size - kept.size], kept, rows.size, fault)
   }
 }
@@ -236,7 +233,6 @@ pub proof fn firsts_are_distinct(group: Group, rows: [List<u8>], one: Run, other
   require runs_of(group, rows).has(one), runs_of(group, rows).has(other), one.first == other.first
   claim one == other
 
-  unfold runs_of(group, rows)
   if rows.size <= max_cycles { runs_of_is_report(group, rows) }
 }
 
@@ -248,10 +244,5 @@ pub proof fn firsts_stay(group: Group, rows_before: [List<u8>], rows: [List<u8>]
   claim before.size <= after.size
     and every at in 0..before.size { before[at].first == after[at].first }
 
-  if rows_before.size < rows.size {
-    unfold runs_of(group, rows)
-    firsts_stay(group, rows_before, rows[..rows.size - 1])
-  } else {
-    prove rows_before == rows
-  }
+  if rows_before.size < rows.size { firsts_stay(group, rows_before, rows[..rows.size - 1]) }
 }

@@ -82,13 +82,6 @@ fn read_lines(layout: Layout, edit checker: Checker, bytes: [u8], max_violations
   enough = min(checker.violations + max_new_violations, max_violations + 1)
   var at: Size = 0, steps = 0
   while at < bytes.size {
-    invariant at <= bytes.size
-    invariant every history: History {
-      if (old checker).has_checked(layout, history) {
-        checker.has_checked(layout, history.after(bytes[..at]))
-      }
-    }
-
     proof lines.going_on_from(bytes, at)
     at += checker.read_line(layout, bytes[at..])
     steps += steps_per_line
