@@ -413,24 +413,10 @@ pub fn Traces.save_turn(edit self, key: TraceKey, from: Size, checked: Slice) {
   prove every sent: Sent {
     if (old self).stands_for(key, sent) and sent.leads_to(checked, from) { @stands_for(key, sent) }
   } by {
-    so_far = sent.lines_before(from)
-    after = if from < sent.text.size {
-      sent.lines_before(from + checked.bytes_read)
-    } else {
-      sent.whole()
-    }
-
+    (so_far, after) = (sent.lines_before(from).rows, sent.lines_after(checked, from).rows)
     what_slice_means(sent, checked, from)
     if checked.problem is none {
-      saving_updates_report(
-        old self,
-        self,
-        key,
-        checked.found,
-        sent.layout,
-        so_far.rows,
-        after.rows,
-      )
+      saving_updates_report(old self, self, key, checked.found, sent.layout, so_far, after)
     }
   }
 }

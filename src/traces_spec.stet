@@ -1,10 +1,12 @@
 // What it means for the tables to be right about a trace, and why saving a turn keeps them so.
-// Nothing here runs.
+// The server runs none of this.
 part of traces
 
-// What a rig has sent: the trace's layout, and all of its chunks so far, joined. The tables don't
-// keep this, so each claim is about any that they could stand for. It has no trace of where the
-// chunks were cut, so neither can the report.
+// ## What a rig has sent
+
+// A trace's layout, and all of its chunks so far, joined. The tables don't keep this, so each claim
+// is about any that they could stand for. It doesn't say where the chunks were cut, so the report
+// can't depend on that.
 pub spec data Sent { layout: Layout, text: List<u8> }
 
 pub spec fn Sent.and_then(self, chunk: [u8]) -> Sent { Sent { ..self, text: @text + chunk } }
@@ -21,17 +23,7 @@ pub spec fn Sent.has_violation(self, shown: ViolationView) -> Bool {
   }
 }
 
-// Whether no piece or violation has outlived its trace, for a new trace to inherit.
-pub spec fn Traces.has_no_stray_rows(self) -> Bool {
-  (every key: (Text, Text, Int) {
-    @pieces.row(key) is none or @traces.row((key.0, key.1)) is not none
-  })
-    and every key: (Text, Text, Int, Int) {
-      @violations.row(key) is none or @traces.row((key.0, key.1)) is not none
-    }
-}
-
-pub proof fn starts_without_stray_rows() { claim Traces.new().has_no_stray_rows() }
+// ## What the tables hold
 
 // Whether the tables are right for a trace that was sent `sent`. Nothing is said of one that has
 // been deleted, or has failed for having too many violations.
@@ -82,6 +74,20 @@ spec fn Traces.has_report_of(self, key: TraceKey, of: Layout, rows: [List<u8>]) 
     }
 }
 
+// ## Keeping traces apart
+
+// Whether no piece or violation has outlived its trace, for a new trace to inherit.
+pub spec fn Traces.has_no_stray_rows(self) -> Bool {
+  (every key: (Text, Text, Int) {
+    @pieces.row(key) is none or @traces.row((key.0, key.1)) is not none
+  })
+    and every key: (Text, Text, Int, Int) {
+      @violations.row(key) is none or @traces.row((key.0, key.1)) is not none
+    }
+}
+
+pub proof fn starts_without_stray_rows() { claim Traces.new().has_no_stray_rows() }
+
 // Whether every other trace, of any team, has just the rows that it had `before`.
 pub spec fn Traces.differs_only_in(self, before: Traces, key: TraceKey) -> Bool {
   (every at: TraceKey {
@@ -110,6 +116,8 @@ pub proof fn other_traces_stay_right(
   require key != changed, after.differs_only_in(before, changed), before.stands_for(key, sent)
   claim after.stands_for(key, sent)
 }
+
+// ## Turns
 
 // Whether `input` is what comes at the byte `from`.
 spec fn Sent.goes_on_with(self, input: Input, from: Int) -> Bool {
@@ -149,15 +157,17 @@ pub fn turn_keeps_trace_right(
   proof_only(now.stands_for(key, sent.and_then(more)))
 }
 
+// ## Lemmas
+
+spec fn Sent.lines_after(self, checked: Slice, from: Int) -> Lines {
+  if from < @text.size { @lines_before(from + checked.bytes_read) } else { @whole() }
+}
+
 proof fn what_slice_means(sent: Sent, checked: Slice, from: Int) {
   require sent.leads_to(checked, from)
 
   spec so_far = sent.lines_before(from)
-  spec after = if from < sent.text.size {
-    sent.lines_before(from + checked.bytes_read)
-  } else {
-    sent.whole()
-  }
+  spec after = sent.lines_after(checked, from)
 
   claim if checked.problem is none {
     checked.leads(sent.layout, so_far, after) and so_far.rows.is_prefix_of(after.rows)
