@@ -312,6 +312,23 @@ test "of two different chunks sent at once with one number, only one is taken" {
   })
 }
 
+test "a chunk that has waited 20 seconds behind its team's others gets 429, and can be sent again" {
+  with_server(() => {
+    (rig, _) = set_up_bench("ann").add_rig("rig")
+    paths = [open_trace(rig), open_trace(rig)]
+    set_disk_fault(:slow(21s))
+    patient = rig.with_timeout(2m)
+    statuses = tasks.map(paths, path => put_chunk(patient, path, 0, example).status())
+    expect statuses.sorted() == [200, 429]
+
+    set_disk_fault(:ok)
+    wait(2m)
+    for path in paths {
+      expect put_chunk(rig, path, 0, example).int_at("chunks") == 1
+    }
+  })
+}
+
 // ## Checks
 
 test "chunks are checked as they arrive, and are then erased" {

@@ -233,6 +233,10 @@ fn Traces.save_pieces(edit self, key: TraceKey, start: Size, bytes: [u8]) {
 }
 
 pub fn Traces.finish_upload(edit self, rig: Rig, id: Str, chunks_sent: Size) -> TraceView {
+  claim if succeeds {
+    @traces.row((rig.team, id)) is some(own) and own.is_uploaded and own.chunks == chunks_sent
+  }
+
   claim @differs_only_in(old self, (rig.team, id))
   claim every sent: Sent {
     if (old self).stands_for((rig.team, id), sent) { @stands_for((rig.team, id), sent) }
