@@ -98,8 +98,6 @@ pub proof fn first_line_of(bytes: [u8], part: [u8], width: Int) {
 
   claim every lines: Lines {
     if lines.after(part).is_spoiled(width) { lines.after(bytes).is_spoiled(width) }
-  } by {
-    prefix_spoils(lines, bytes, part.size, width)
   }
 
   claim every lines: Lines {
@@ -108,11 +106,6 @@ pub proof fn first_line_of(bytes: [u8], part: [u8], width: Int) {
       lines.after(bytes).is_spoiled(width)
     }
   }
-}
-
-pub proof fn prefix_spoils(lines: Lines, bytes: [u8], size: Int, width: Int) {
-  require 0 <= size <= bytes.size, width >= 0, lines.after(bytes[..size]).is_spoiled(width)
-  claim lines.after(bytes).is_spoiled(width)
 }
 
 // Reading on from `at` is like having read from the start.

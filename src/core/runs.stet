@@ -164,7 +164,6 @@ pub proof fn runs_of_is_report(group: Group, rows: [List<u8>]) {
     cycle = rows.size - 1
     (faults, before) = (faults_of(group, rows[..cycle]), runs_of(group, rows[..cycle]))
     runs_of_is_report(group, rows[..cycle])
-    prove faults_of(group, rows) == faults + [fault_of(group, rows[cycle])]
     if fault_of(group, rows[cycle]) is some(fault) {
       stays_right_if_broken(group, faults, before, cycle, fault)
     } else {
