@@ -21,7 +21,7 @@
 - A trace has 1 to 10,000 signals and 1 to 1,000 groups, which take at most 4 MiB of JSON. Groups may share signals, and may have just one.
 - A signal's name has up to 200 printable ASCII characters and no spaces. Names are case-sensitive, and can't be repeated among a trace's signals, among its groups or within a group.
 - The name of a group, a trace or a rig has up to 200 characters, and a team's has up to 100.
-- A blank line is a bad line. A trace with no cycles is done, with no violations.
+- A blank line is a bad line. The last line may end with a CR that has no LF. A trace with no cycles is done, with no violations.
 - A chunk has up to 16 MiB, and a trace up to 100,000 chunks. A chunk gets 409 if it's out of order, differs from the one that had its number, or comes after the upload has finished or the check has failed.
 - A chunk gets 429 if its team would have over 1 GiB waiting to be checked, or if it has waited 20 seconds behind the team's other chunks.
 - A trace may have 1,000,000 violations, which fit in a spreadsheet, and a team's traces 50,000,000 together. A trace that would pass either fails.
