@@ -102,6 +102,25 @@ test "a chunk of several pieces is checked whole, though a piece ends inside a l
     == [Run { first: 0, last: 399_999, witness: 0, fault: :none_high }]
 }
 
+// Other teams take their turns between a trace's own, so each extra one is a wait for them.
+fn Traces.count_turns(edit self, at: TraceKey) -> Int {
+  var turns = 0
+  while @next_turn(at) is some(turn) {
+    @save_turn(at, turn.from, turn.check())
+    turns += 1
+  }
+
+  turns
+}
+
+test "a short trace that was sent a line at a time is checked in one turn" {
+  var all = Traces()
+  all.add_empty(key)
+  for _ in 0..1_000 { all.append(key, Chunk("1\n")) }
+  expect all.count_turns(key) == 1
+  expect all.traces.get(key)?.cycles == 1_000 and all.pieces.size() == 0
+}
+
 test "a team's unchecked bytes are limited, until its checks catch up" {
   var all = Traces()
   for at in [key, other, ("other team", "trace")] { all.add_empty(at) }
