@@ -204,6 +204,19 @@ test "two traces' reports match the model, however their chunks and turns are mi
   }
 }
 
+test "however a small trace was cut, one turn checks all that's waiting" (
+  sample: Sample,
+  steps: List<Step>,
+) {
+  var all = Traces(), tx = saved_state.fake_tx("", Moment.epoch())
+  var upload = Upload.open(edit all, edit tx, sample)
+  for step in steps { upload.take_step(edit all, step) }
+  upload.send(edit all, upload.text.size)
+
+  expect all.count_turns(("team", upload.id)) <= 1
+  expect all.pieces.size() == 0
+}
+
 // ## The rules
 // The code never breaks these, so nothing else would notice if one were weakened.
 
