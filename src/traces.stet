@@ -22,8 +22,10 @@ const max_violations_per_trace = 1_000_000
 const max_violations_per_team = 50_000_000
 const max_unchecked_bytes_per_team = 1 << 30
 
-// A turn checks at most one piece.
+// A turn checks one piece, or as many small ones as add up to that. Otherwise a trace in small
+// chunks would wait for other teams' turns after each of them.
 const piece_bytes = 512 << 10
+const pieces_per_turn = 2_000
 const pieces_per_sweep = 8
 const rows_per_sweep = 2_000
 
@@ -385,11 +387,23 @@ fn Traces.next_input(self, key: TraceKey, of: Trace) -> Input {
   if of.bytes_checked == of.bytes_received { return :end_of_trace }
 
   rest = @pieces.all().under(key).after((key.0, key.1, of.bytes_checked))
-  [((_, _, end), piece)] = rest.limit(1).to_list() else panic("unchecked bytes are kept")
-  prove @pieces.row((key.0, key.1, end)) == some(piece)
-  unread = end - of.bytes_checked
-  if not 0 < unread <= piece.size { panic("no piece is skipped") }
-  :bytes(piece.last_items(unread))
+  next = rest.through((key.0, key.1, of.bytes_checked + piece_bytes)).limit(pieces_per_turn)
+  var bytes = List<u8>()
+  for ((_, _, end), piece) in next.to_list() {
+    invariant every sent: Sent {
+      if sent.text.size == of.bytes_received and @has_pieces_of(key, sent.text) {
+        of.bytes_checked <= sent.text.size and bytes.is_prefix_of(sent.text[of.bytes_checked..])
+      }
+    }
+
+    prove @pieces.row((key.0, key.1, end)) == some(piece)
+    unread = end - of.bytes_checked - bytes.size
+    if not 0 < unread <= piece.size { panic("no piece is skipped") }
+    bytes.extend(piece.last_items(unread))
+  }
+
+  if bytes.is_empty() { panic("unchecked bytes are kept") }
+  :bytes(bytes)
 }
 
 // Saves what a turn found, unless the trace has moved on since the turn began at `from`.
@@ -399,13 +413,12 @@ pub fn Traces.save_turn(edit self, key: TraceKey, from: Size, checked: Slice) {
     if (old self).stands_for(key, sent) and sent.leads_to(checked, from) { @stands_for(key, sent) }
   }
 
-  (team, id) = key
   var current = @traces.get(key) else return
   if current.bytes_checked != from or not current.needs_checking() { return }
 
   if from < current.bytes_received {
     current.record_slice(checked)
-    @pieces.remove((team, id, current.bytes_checked))  // if the slice reached the end of one
+    @remove_pieces(key, from, current.bytes_checked)
   } else {
     current.record_end(checked)
   }
@@ -422,6 +435,21 @@ pub fn Traces.save_turn(edit self, key: TraceKey, from: Size, checked: Slice) {
     if checked.problem is none {
       saving_updates_report(old self, self, key, checked.found, sent.layout, so_far, after)
     }
+  }
+}
+
+// Removes the pieces that end after the byte `from`, and no later than `to`.
+fn Traces.remove_pieces(edit self, key: TraceKey, from: Size, to: Size) {
+  claim every at: (Text, Text, Int) {
+    identical(@pieces.row(at), (old @pieces).row(at))
+      or (@pieces.row(at) is none and (at.0, at.1) == key and at.2 <= to)
+  }
+
+  (team, id) = key
+  checked = @pieces.all().under(key).after((team, id, from)).through((team, id, to))
+  for (_, _, end) in checked.keys() {
+    if end > to { panic("a walk stays in its range") }
+    @pieces.remove((team, id, end))
   }
 }
 

@@ -121,6 +121,15 @@ test "a short trace that was sent a line at a time is checked in one turn" {
   expect all.traces.get(key)?.cycles == 1_000 and all.pieces.size() == 0
 }
 
+test "a turn takes no more than 512 KiB, or 2,000 chunks" {
+  (size, count, expected) =
+    each((1, 2_001, 2_000), (256 << 10, 3, 512 << 10), (300_000, 2, 300_000))
+  var all = Traces()
+  all.add_empty(key)
+  for _ in 0..count { all.append(key, Chunk("1".repeat(size))) }
+  expect all.next_turn(key)?.input is some(:bytes(bytes)) and bytes.size == expected
+}
+
 test "a team's unchecked bytes are limited, until its checks catch up" {
   var all = Traces()
   for at in [key, other, ("other team", "trace")] { all.add_empty(at) }
