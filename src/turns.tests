@@ -1,0 +1,84 @@
+// These tests run the real scheduler on made-up work, whose turns take simulated time.
+import sim
+
+// A trace that comes at the time `arrives`, and needs this many `turns`, each of which `takes` so
+// long. Its first `failures` tries fail.
+data Job { key: TraceKey, turns: Int, takes: Duration, arrives: Duration = 0s, failures: Int = 0 }
+
+data Taken { key: TraceKey, began: Duration, ended: Duration }
+
+type Ledger { jobs: List<Job>, start: MonotonicTime, taken: List<Taken> = [] }
+
+shared port Work = Ledger { elapsed, waiting, job, record, is_done, history }
+
+fn Ledger.elapsed(self, now: MonotonicTime) -> Duration { now - @start }
+
+fn Ledger.waiting(self, at: Duration) -> List<TraceKey> {
+  @jobs.filter(job => job.turns > 0 and job.arrives <= at).map(job => job.key)
+}
+
+fn Ledger.job(self, key: TraceKey) -> Job {
+  @jobs.first_where(job => job.key == key) else panic("only a job's key gets a turn")
+}
+
+fn Ledger.record(edit self, turn: Taken) {
+  @taken.push(turn)
+  edit job = @jobs.first_where(each => each.key == turn.key) else panic("it had a turn")
+  if job.failures > 0 { job.failures -= 1 } else { job.turns -= 1 }
+}
+
+fn Ledger.is_done(self) -> Bool { @jobs.all(job => job.turns == 0) }
+fn Ledger.history(self) -> List<Taken> { @taken }
+
+fn elapsed() -> Duration { Work.elapsed(Clock.monotonic()) }
+
+type FakeBacklog {}
+
+FakeBacklog is Backlog {
+  fn waiting(self) -> List<TraceKey> { Work.waiting(elapsed()) }
+
+  fn wait_for_change(self, known: [TraceKey], timeout: Duration) {
+    _ = tasks.within(timeout, () => {
+      while @waiting() == known and tasks.sleep(1ms) is :woke {}
+    })
+  }
+
+  fn take_turn(self, key: TraceKey) {
+    (job, began) = (Work.job(key), elapsed())
+    _ = tasks.sleep(job.takes)
+    Work.record(Taken { key, began, ended: elapsed() })
+    if job.failures > 0 { fail error.unavailable("the disk is full") }
+  }
+}
+
+// Returns the turns in the order that they ended.
+fn run_all(jobs: [Job]) -> List<Taken> {
+  sim.set_max_delay(0ms)
+  with Work = Ledger { jobs, start: Clock.monotonic() } {
+    tasks.cancel_when(
+      () => work_through(FakeBacklog {}),
+      () => while not Work.is_done() and elapsed() < 10m { _ = tasks.sleep(100ms) },
+    ) catch _ {}
+
+    expect Work.is_done()
+    Work.history()
+  }
+}
+
+fn end_of(taken: [Taken], team: Str) -> Duration {
+  taken.last_where(turn => turn.key.0 == team)?.ended else panic("the team had a turn")
+}
+
+test "a trace whose turn fails is tried again in about 10 seconds, and holds up no other" {
+  broken: TraceKey = ("a", "broken")
+  taken = run_all([
+    Job { key: broken, turns: 1, takes: 1ms, failures: 2 },
+    Job { key: ("a", "sound"), turns: 5, takes: 1ms },
+    Job { key: ("a", "late"), turns: 5, takes: 1ms, arrives: 3s },
+  ])
+
+  tries = taken.filter(turn => turn.key == broken)
+  expect tries.size == 3
+  for at in 1..3 { expect 10s <= tries[at].began - tries[at - 1].ended <= 11s }
+  expect taken.last_where(turn => turn.key != broken) is some(last) and last.ended < 3.1s
+}
