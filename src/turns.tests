@@ -82,3 +82,9 @@ test "a trace whose turn fails is tried again in about 10 seconds, and holds up 
   for at in 1..3 { expect 10s <= tries[at].began - tries[at - 1].ended <= 11s }
   expect taken.last_where(turn => turn.key != broken) is some(last) and last.ended < 3.1s
 }
+
+test "a team's short traces don't wait for another team's slow turns while a worker is free" {
+  short = List.filled_by(300, at => Job { key: ("small", "{at}"), turns: 2, takes: 1ms })
+  taken = run_all([Job { key: ("big", "trace"), turns: 1_000, takes: 20ms }] + short)
+  expect end_of(taken, "small") < 1s
+}
