@@ -88,3 +88,38 @@ test "a team's short traces don't wait for another team's slow turns while a wor
   taken = run_all([Job { key: ("big", "trace"), turns: 1_000, takes: 20ms }] + short)
   expect end_of(taken, "small") < 1s
 }
+
+// ## Drawn teams
+
+type Milliseconds = Int where 1 <= it <= 200
+type TurnCount = Int where 1 <= it <= 6
+type TurnCounts = List<TurnCount> where 1 <= it.size <= 4
+
+data DrawnTeam { arrives: Milliseconds, turn_takes: Milliseconds, traces: TurnCounts }
+type DrawnTeams = List<DrawnTeam> where 1 <= it.size <= 8
+
+test "a team waits only if the workers are all busy, and then for one turn of each other team" (
+  teams: DrawnTeams,
+) {
+  var jobs = List<Job>()
+  for at, team in teams {
+    (takes, arrives) = (Duration.from_ms(team.turn_takes), Duration.from_ms(team.arrives))
+    for id, turns in team.traces {
+      jobs.push(Job { key: ("{at}", "{id}"), turns, takes, arrives })
+    }
+  }
+
+  taken = run_all(jobs)
+  for at, team in teams {
+    others = teams.sum(each => each.turn_takes) - team.turn_takes
+    longest_wait = Duration.from_ms(if teams.size <= 4 { 0 } else { others })
+    own = taken.filter(turn => turn.key.0 == "{at}")
+    expect own.size == team.traces.sum(turns => turns)
+    expect own[0].began <= Duration.from_ms(team.arrives) + 25ms + longest_wait
+
+    // Its turns never overlap, which the quota of violations relies on.
+    for next in 1..own.size {
+      expect 0s <= own[next].began - own[next - 1].ended <= longest_wait
+    }
+  }
+}
