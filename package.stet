@@ -6,5 +6,5 @@ limits src/main.stet
   may read $BACKUP_SENT
   // `including` lets an operator link a subfolder to another disk, which they name in MORE_DATA.
   may edit ($DATA or data) including $MORE_DATA
-  only src/background may use src/traces.Traces.waiting, src/traces.Traces.next_turn, src/traces.Traces.save_turn, src/traces.Traces.sweep
+  only src/background may use src/traces.Traces.waiting_teams, src/traces.Traces.waiting_in, src/traces.Traces.next_turn, src/traces.Traces.save_turn, src/traces.Traces.sweep
   nobody may use saved_state.Tx.skip_proof

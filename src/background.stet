@@ -4,8 +4,8 @@ import cores
 import error
 import server/rules
 import server/store
-import ./core/rota { TraceKey }
 import ./state { database }
+import ./trace { TraceKey }
 import ./traces { Turn }
 import ./turns { Backlog }
 
@@ -14,11 +14,12 @@ pub fn run() { turns.work_through(StoredTraces {}) }
 type StoredTraces {}
 
 StoredTraces is Backlog {
-  fn waiting(self) -> List<TraceKey> { database.state().traces.waiting() }
+  fn waiting_teams(self) -> List<Text> { database.state().traces.waiting_teams() }
+  fn waiting_in(self, team: Str) -> List<TraceKey> { database.state().traces.waiting_in(team) }
 
-  fn wait_for_change(self, known: [TraceKey], timeout: Duration) {
-    news = database.watch(state => state.traces.waiting() != known)
-    _ = news.key.wait_until(timeout, () => news.is_due())
+  fn wait_for_work(self) {
+    news = database.watch(state => not state.traces.waiting_teams().is_empty())
+    _ = news.key.wait_until(() => news.is_due())
   }
 
   fn take_turn(self, key: TraceKey) {

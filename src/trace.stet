@@ -6,6 +6,9 @@ import ./core/slice { Problem, Slice }
 
 const max_chunks = 100_000
 
+// A team's id and a trace's.
+pub type TraceKey = (Text, Text)
+
 pub type Outcome = done | failed(Problem)
 
 pub type Trace {

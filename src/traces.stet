@@ -10,11 +10,10 @@ import ./access { Engineer, Rig }
 import ./core/checker { Checker, Violation, is_update }
 import ./core/layout { Layout }
 import ./core/lines { Lines, lines_of }
-import ./core/rota { TraceKey }
 import ./core/runs { Run, runs_of }
 import ./core/slice { Input, Slice }
 import ./teams { Teams }
-import ./trace { Trace, TraceView }
+import ./trace { Trace, TraceKey, TraceView }
 import ./violation_view { ViolationView }
 
 const max_traces_per_team = 10_000
@@ -335,14 +334,39 @@ fn page_item(layout: Layout, group: Int, run: Run) -> ViolationView? {
 // ## For the background checks
 // These reach any team's rows, so package.stet keeps them from the routes.
 
-// The traces that need a turn.
-pub fn Traces.waiting(self) -> List<TraceKey> {
+// The team's traces that need a turn.
+pub fn Traces.waiting_in(self, team: Str) -> List<TraceKey> {
+  claim every key: TraceKey { result.has(key) == (key.0 == team and @is_waiting(key)) }
+
+  @traces.all_with_key(it => it.waiting, team).keys()
+}
+
+// The teams that have such a trace. It reads one row of each, so a long backlog costs no more.
+pub fn Traces.waiting_teams(self) -> List<Text> {
   claim every key: TraceKey {
-    result.has(key)
-      == (@traces.row(key) is some(record) and (record.needs_checking() or record.needs_sweeping()))
+    if @is_waiting(key) { result.has(key.0) }
   }
 
-  @traces.all_by(it => it.waiting).keys()
+  var teams = List<Text>()
+  while @first_waiting_team(after: teams.last()) is some(team) {
+    invariant every key: TraceKey {
+      if @is_waiting(key) and teams.last() is some(last) and key.0 <= last { teams.has(key.0) }
+    }
+
+    teams.push(team)
+  }
+
+  teams
+}
+
+fn Traces.first_waiting_team(self, after: Text?) -> Text? {
+  claim every key: TraceKey {
+    if @is_waiting(key) and not (after is some(last) and key.0 <= last) {
+      result is some(team) and team <= key.0
+    }
+  }
+
+  @traces.all_by(it => it.waiting).after(after).limit(1).keys().first()?.0
 }
 
 // What one turn starts from. `from` is how many of the trace's bytes have been checked.

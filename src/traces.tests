@@ -31,7 +31,7 @@ fn Traces.check_all(edit self, at: TraceKey, team_quota: Int = max_violations_pe
 fn Traces.mark_deleted(edit self, at: TraceKey) { expect @traces.update(at, row => row.delete()) }
 
 fn Traces.sweep_all(edit self) {
-  while @waiting().first() is some(at) { @sweep(copy at) }
+  while @waiting_in("team").first() is some(at) { @sweep(copy at) }
 }
 
 test "a deleted trace leaves no rows, and takes none of another's" {
@@ -57,6 +57,18 @@ test "a failed trace keeps only its record" {
   expect all.traces.get(key)?.outcome == :failed(:bad_line)
   expect all.layouts.size() + all.chunk_hashes.size() + all.pieces.size() == 0
   expect all.checkers.size() + all.violations.size() == 0
+}
+
+test "each team that has a trace to check or to sweep is listed once" {
+  var all = Traces()
+  for team in ["b", "a", "ab", "idle"] {
+    for id in ["1", "2"] { all.add_uploaded((team, id), "1\n") }
+  }
+
+  for at in all.waiting_in("idle") + all.waiting_in("b") { all.check_all(at) }
+  all.mark_deleted(("b", "2"))
+  expect all.waiting_teams() == ["a", "ab", "b"]
+  expect all.waiting_in("a") == [("a", "1"), ("a", "2")] and all.waiting_in("b") == [("b", "2")]
 }
 
 test "a turn that's out of date saves nothing" {

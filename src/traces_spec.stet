@@ -119,6 +119,10 @@ pub proof fn other_traces_stay_right(
 
 // ## Turns
 
+pub spec fn Traces.is_waiting(self, key: TraceKey) -> Bool {
+  @traces.row(key) is some(record) and (record.needs_checking() or record.needs_sweeping())
+}
+
 // Whether `input` is what comes at the byte `from`.
 spec fn Sent.goes_on_with(self, input: Input, from: Int) -> Bool {
   match input {

@@ -1,49 +1,87 @@
-// Shares the workers between the teams that have traces waiting.
+// Shares the workers between the teams that have traces waiting. Each such team has a task that
+// queues one turn at a time, however many traces it has and however long they are. The queue takes
+// turns in the order that they came, so a team waits only if every worker is busy, and then for no
+// more than one turn of each other team.
 import error
+import queue
 import tasks
 import server/work_queue
-import ./core/rota { Rota, TraceKey }
+import ./trace { TraceKey }
 
 const worker_count = 4
-const max_queued = 256
 const retry_delay = 10s
+
+// While there's work, this is how often to look for more. Looking after every save would cost too
+// much when many teams are waiting.
+const look_interval = 20ms
 
 // The work that's waiting, and how to do it.
 pub trait Backlog {
-  waiting(self) -> List<TraceKey>
-  wait_for_change(self, known: [TraceKey], timeout: Duration) fails error.Error
+  waiting_teams(self) -> List<Text>
+  waiting_in(self, team: Str) -> List<TraceKey>
+  wait_for_work(self) fails error.Error  // Returns at once if any team is waiting.
   take_turn(self, key: TraceKey) fails error.Error
 }
 
 locked port Turns = work_queue.Queue<TraceKey, ()>
 
+// The teams that have a task.
+shared port Served = TeamSet { add, remove }
+
+type TeamSet { teams: Set<Text> = Set() }
+
+// Returns false if the team was already there.
+fn TeamSet.add(edit self, team: Text) -> Bool {
+  is_new = not @teams.has(team)
+  @teams.add(team)
+  is_new
+}
+
+fn TeamSet.remove(edit self, team: Text) { _ = @teams.swap_remove(team) }
+
+// However a team's task ends, the team can get another.
+unique type TeamTask { team: Text } cleanup Served.remove(team)
+
 // Runs until it's canceled.
 pub fn work_through(backlog: any Backlog) {
-  with Turns = work_queue.new(max_queued, reserve: 0) {
+  with Turns = work_queue.new(tasks.unlimited, reserve: 0), Served = TeamSet {} {
     _ = tasks.all(
       () => tasks.each_index(
         worker_count,
         _ => work_queue.worker(Turns, key => backlog.take_turn(key)),
       ),
-      () => run_rounds(backlog),
+      () => serve_teams(backlog),
     )
   }
 }
 
-fn run_rounds(backlog: any Backlog) {
+fn serve_teams(backlog: any Backlog) {
+  queue.Queue<Text>.new(1).feed_workers(
+    max_tasks: tasks.unlimited,
+    start => while tasks.sleep(look_interval) is :woke {
+      backlog.wait_for_work()
+      for team in backlog.waiting_teams() {
+        if Served.add(team) { _ = start(team) }
+      }
+    },
+    team => TeamTask { team }.run(backlog),
+  ) catch queue.Unfinished(_) {}  // The store still has whatever is left to do.
+}
+
+// Gives each of the team's traces a turn, again and again until none is waiting.
+fn TeamTask.run(self, backlog: any Backlog) {
   // A trace whose turn failed, as on a full disk, sits out until the time that's here.
-  var rota = Rota(), resting = Map<TraceKey, MonotonicTime>()
+  var resting = Map<TraceKey, MonotonicTime>()
   while not tasks.is_canceled() {
+    waiting = backlog.waiting_in(@team)
+    if waiting.is_empty() { return }
+
     now = Clock.monotonic()
     resting.retain((_, until) => until > now)
-    waiting = backlog.waiting()
-    round = rota.next_round(Set.of(waiting.filter(key => not resting.has(key))))
-    if round.is_empty() {
-      backlog.wait_for_change(waiting, if resting.is_empty() { forever } else { 1s })
-    }
-
-    for at, succeeded in tasks.map(round, max_tasks: max_queued, key => try_turn(key)) {
-      if not succeeded { resting[round[at]] = Clock.monotonic() + retry_delay }
+    ready = waiting.filter(key => not resting.has(key))
+    if ready.is_empty() { _ = tasks.sleep(look_interval) }
+    for key in ready {
+      if not try_turn(key) { resting[key] = Clock.monotonic() + retry_delay }
     }
   }
 }

@@ -35,12 +35,14 @@ fn elapsed() -> Duration { Work.elapsed(Clock.monotonic()) }
 type FakeBacklog {}
 
 FakeBacklog is Backlog {
-  fn waiting(self) -> List<TraceKey> { Work.waiting(elapsed()) }
+  fn waiting_teams(self) -> List<Text> { Set.of(Work.waiting(elapsed()).map(key => key.0)).keys() }
 
-  fn wait_for_change(self, known: [TraceKey], timeout: Duration) {
-    _ = tasks.within(timeout, () => {
-      while @waiting() == known and tasks.sleep(1ms) is :woke {}
-    })
+  fn waiting_in(self, team: Str) -> List<TraceKey> {
+    Work.waiting(elapsed()).filter(key => key.0 == team)
+  }
+
+  fn wait_for_work(self) {
+    while @waiting_teams().is_empty() and tasks.sleep(1ms) is :woke {}
   }
 
   fn take_turn(self, key: TraceKey) {
@@ -87,6 +89,32 @@ test "a team's short traces don't wait for another team's slow turns while a wor
   short = List.filled_by(300, at => Job { key: ("small", "{at}"), turns: 2, takes: 1ms })
   taken = run_all([Job { key: ("big", "trace"), turns: 1_000, takes: 20ms }] + short)
   expect end_of(taken, "small") < 1s
+}
+
+test "a team with many traces gets no more turns than a team with one" {
+  many = List.filled_by(20, at => Job { key: ("many", "{at}"), turns: 10, takes: 10ms })
+  ones = List.filled_by(7, at => Job { key: ("one {at}", "trace"), turns: 50, takes: 10ms })
+  taken = run_all(many + ones)
+  expect taken[..400].count(turn => turn.key.0 == "many") == 50
+}
+
+test "a stream of new traces doesn't starve the team's old one, nor a long one a new one" {
+  stream =
+    List.filled_by(200, at => Job { key: ("a", "{at}"), turns: 1, takes: 10ms, arrives: 10ms * at })
+
+  long: TraceKey = ("a", "long")
+  short: TraceKey = ("b", "short")
+  taken = run_all(
+    stream + [
+      Job { key: long, turns: 5, takes: 10ms },
+      Job { key: ("b", "long"), turns: 200, takes: 10ms },
+      Job { key: short, turns: 2, takes: 10ms, arrives: 500ms },
+    ]
+  )
+
+  for key in [long, short] {
+    expect taken.last_where(turn => turn.key == key) is some(last) and last.ended < 600ms
+  }
 }
 
 // ## Drawn teams
