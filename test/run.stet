@@ -17,9 +17,15 @@ data Finish is Json { chunks: Int }
 data Trace is Json { status: Text, cycles: Int, violations: Int, problem: Text? }
 
 // Starts the server, and waits until it says that it's ready.
-fn start() -> exec.Child {
+fn start(variables: List<exec.EnvVar> = []) -> exec.Child {
   program = settings.program("PROGRAM") else panic("PROGRAM isn't set")
-  options = exec.Start { output: :pipe, error: :inherit, overrides: exec.any_environment() }
+  options = exec.Start {
+    output: :pipe,
+    error: :inherit,
+    settings: variables,
+    overrides: exec.any_environment(),
+  }
+
   :started(server) = exec.start(program, options) else panic("the server didn't start")
   if Exec.stream(server, :output)?.next() is none { panic("the server didn't start") }
   server
@@ -75,6 +81,23 @@ fn Team.expect_outcome(self, id: Str, expected: Trace) {
   panic("the check didn't end")
 }
 
+// Sends a request as a rig should, which is again after each 429.
+fn Team.expect_taken(self, path: Url, request: web.Request) {
+  loop {
+    status = @rig.send(path, request).status()
+    if status is some(200 | 201) { return }
+    if status != some(429) { panic("a {request.method} got {status else 0}") }
+    _ = tasks.sleep(100ms)
+  }
+}
+
+// The layout that takes the most memory to read: 4 MiB of the shortest names.
+fn densest_trace() -> NewTrace {
+  signals = List.filled_by(800, at => at.to_radix(36, 2))
+  groups = List.filled_by(1_000, at => Group { name: "g{at}", rule: "mutex", signals })
+  NewTrace { name: "t", signals, groups }
+}
+
 fn done(cycles: Int, violations: Int) -> Trace {
   Trace { status: "done", cycles, violations, problem: none }
 }
@@ -114,6 +137,23 @@ fn main() {
   tasks.each_index(9_999, max_tasks: 16, _ => { _ = small.rig.post_json<Made>("/traces", tiny) })
   refused = small.rig.send("/traces", web.Request { method: "POST", body: :json(tiny) })
   if refused.status() != some(409) { panic("a team can keep too many traces") }
+
+  // Many of the largest bodies at once, from one team, on a server with little memory.
+  _ = exec.stop(server, :kill, 0s)
+  server = start([exec.EnvVar { name: "STET_MEMORY", value: "1G" }])
+  (layout, chunk) = (json.encode(densest_trace()), "010\n".repeat(4 << 20))
+  tasks.each_index(32, _ => big.expect_taken("/traces", web.Request {
+    method: "POST",
+    body: :json(layout),
+  }))
+
+  tasks.each_index(8, _ => {
+    id = big.rig.post_json<Made>("/traces", tiny).id
+    big.expect_taken("/traces/{id}/chunks/0", web.Request {
+      method: "PUT",
+      body: :bytes("text/plain", chunk),
+    })
+  })
 
   // On Windows, :term is a kill.
   stopped = exec.stop(server, :term, 10s)
