@@ -329,6 +329,25 @@ test "a chunk that has waited 20 seconds behind its team's others gets 429, and 
   })
 }
 
+test "a large layout waits for its team's others, but small ones and other teams' don't" {
+  with_server(() => {
+    ((rig, _), (other, _)) = (set_up_bench("ann").add_rig("rig"), set_up_bench("bo").add_rig("rig"))
+    (small, large) = (new_trace("t"), new_trace("t") + " ".repeat(3 << 20))
+    (requests, expected) = each(
+      ([(rig, large), (rig, large)], [201, 429]),
+      ([(rig, small), (rig, small)], [201, 201]),
+      ([(rig, large), (other, large)], [201, 201]),
+    )
+
+    set_disk_fault(:slow(21s))
+    statuses = tasks.map(requests, ((client, body)) => {
+      client.with_timeout(2m).post("/traces", body).status()
+    })
+
+    expect statuses.sorted() == expected
+  })
+}
+
 // ## Checks
 
 test "chunks are checked as they arrive, and are then erased" {

@@ -12,6 +12,7 @@ import ../traces { Chunk }
 
 const max_layout_bytes = 4 << 20
 const max_chunk_bytes = 16 << 20
+const max_wait = 20s
 
 pub fn add_routes(edit router: http.Router<Text>) {
   router.with(http.Options { caller_kinds: ["team_key"] }, rigs => {
@@ -30,12 +31,29 @@ pub fn add_routes(edit router: http.Router<Text>) {
 
 data NewTrace is Json { name: Name, signals: SignalNames, groups: NamedGroups }
 
-fn open(caller: SignedIn<Text>, request: Request, new: NewTrace) -> Response {
-  resolved = Layout(new.signals, new.groups) catch mistake { fail refusal(mistake) }
-  database.write(request, caller, (state, tx) => {
-    rig = access.rig(tx.members, caller)
-    Created(state.traces.open(edit tx, rig, new.name, resolved)).respond()
-  })
+fn open(
+  caller: SignedIn<Text>,
+  request: Request,
+  body: http.Body,
+  unread: http.Later<NewTrace>,
+) -> Response {
+  // Once it's read, a layout takes many times its size until it's saved. So a team's layouts share
+  // the room for one of the largest.
+  team = access.rig(database.members(), caller).team
+  slots.run_when_free_by_size(
+    "layouts of {team}",
+    body.bytes.size,
+    max_layout_bytes,
+    max_wait,
+    () => {
+      new = unread.read()
+      resolved = Layout(new.signals, new.groups) catch mistake { fail refusal(mistake) }
+      database.write(request, caller, (state, tx) => {
+        rig = access.rig(tx.members, caller)
+        Created(state.traces.open(edit tx, rig, new.name, resolved)).respond()
+      })
+    },
+  ) else fail error.new(429, "The team is opening too many traces at once.", code: "busy")
 }
 
 fn refusal(mistake: Mistake) -> error.Error {
@@ -58,7 +76,7 @@ fn put_chunk(
 ) -> Response {
   // Every other change waits while a chunk is saved, so a team saves only one at a time.
   team = access.rig(database.members(), caller).team
-  slots.run_when_free("chunks of {team}", () => 1, 20s, () => {
+  slots.run_when_free("chunks of {team}", () => 1, max_wait, () => {
     chunk = Chunk(body.bytes)
     database.write(request, caller, (state, tx) => {
       http.json_of(200, state.traces.add_chunk(access.rig(tx.members, caller), id, number, chunk))
