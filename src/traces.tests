@@ -154,6 +154,17 @@ test "a team's unchecked bytes are limited, until its checks catch up" {
   all.append(other, Chunk("1"), team_quota: 6)
 }
 
+test "the bytes of a deleted trace count against the team's limit until they're removed" {
+  var all = Traces()
+  for at in [key, other] { all.add_empty(at) }
+  all.append(key, Chunk("1\n1\n1\n"), team_quota: 6)
+  all.mark_deleted(key)
+  expect all.append(other, Chunk("1"), team_quota: 6) fails error.Error { status: 429, .. }
+
+  all.sweep_all()
+  all.append(other, Chunk("1\n1\n1\n"), team_quota: 6)
+}
+
 // ## Against the model
 
 type ByteCount = Int where 0 <= it <= 20
