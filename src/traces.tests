@@ -165,6 +165,35 @@ test "the bytes of a deleted trace count against the team's limit until they're 
   all.append(other, Chunk("1\n1\n1\n"), team_quota: 6)
 }
 
+type Slot = Int where 0 <= it <= 2
+type QuotaStep = send_good(Slot) | send_bad(Slot) | delete(Slot) | take_turn(Slot)
+
+test "whatever becomes of its traces, a team stores no more bytes than its limit" (
+  steps: List<QuotaStep>,
+) {
+  keys: List<TraceKey> = [("team", "0"), ("team", "1"), ("team", "2")]
+  var all = Traces()
+  for at in keys { all.add_empty(at) }
+  for step in steps {
+    match step {
+      :send_good(slot) | :send_bad(slot) => if all.traces.get(keys[slot])?.is_discarded() == false {
+        chunk = Chunk(if step is :send_good(_) { "1\n" } else { "x\n" })
+        all.append(keys[slot], chunk, team_quota: 4) catch error.Error { status: 429, .. } {
+          // Turns that are still to come will make room.
+          expect not all.waiting_in("team").is_empty()
+        }
+      }
+      :delete(slot) => _ = all.traces.update(keys[slot], row => row.delete())
+      :take_turn(slot) => match all.next_turn(keys[slot]) {
+        some(turn) => all.save_turn(keys[slot], turn.from, turn.check())
+        none => all.sweep(keys[slot])
+      }
+    }
+
+    expect all.pieces.all().values().sum(piece => piece.size) <= 4
+  }
+}
+
 // ## Against the model
 
 type ByteCount = Int where 0 <= it <= 20
