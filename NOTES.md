@@ -23,7 +23,7 @@
 - The name of a group, a trace or a rig has up to 200 characters, and a team's has up to 100.
 - A blank line is a bad line. The last line may end with a CR that has no LF. A trace with no cycles is done, with no violations.
 - A chunk has up to 16 MiB, and a trace up to 100,000 chunks. A chunk gets 409 if it's out of order, differs from the one that had its number, or comes after the upload has finished or the check has failed.
-- A chunk gets 429 if its team would have over 1 GiB waiting to be checked, or if it has waited 20 seconds behind the team's other chunks.
+- A chunk gets 429 if its team would have over 1 GiB waiting to be checked or removed, or if it has waited 20 seconds behind the team's other chunks.
 - A team opens 4 MiB of layouts at a time, and a request that has waited 20 seconds behind them gets 429.
 - A trace may have 1,000,000 violations, which fit in a spreadsheet, and a team's traces 50,000,000 together. A trace that would pass either fails.
 - A team keeps up to 10,000 traces, until its engineers delete them. An unfinished one never expires.

@@ -155,6 +155,18 @@ pub fn Trace.needs_sweeping(self) -> Bool { @is_deleted or (@has_failed() and no
 
 pub fn Trace.mark_swept(edit self) { @is_swept = true }
 
+// ## What counts against a team's quotas
+
+// Bytes count until they're checked or swept, since a rig can send them faster than either.
+pub fn Trace.bytes_waiting(self) -> Int {
+  if @is_swept { 0 } else { @bytes_received - @bytes_checked }
+}
+
+// Violations stop counting at once, since a trace that finds no room for its own fails for good.
+pub fn Trace.violations_kept(self) -> Int {
+  if @is_discarded() { 0 } else { @violations }
+}
+
 // ## What clients are told
 
 pub type Status = uploading | checking | done | failed

@@ -19,7 +19,7 @@ import ./violation_view { ViolationView }
 const max_traces_per_team = 10_000
 const max_violations_per_trace = 1_000_000
 const max_violations_per_team = 50_000_000
-const max_unchecked_bytes_per_team = 1 << 30
+const max_waiting_bytes_per_team = 1 << 30
 
 // A turn checks one piece, or as many small ones as add up to that. Otherwise a trace in small
 // chunks would wait for other teams' turns after each of them.
@@ -124,14 +124,10 @@ fn Traces.find(self, team: Str, id: Str) -> Trace {
   found
 }
 
-// Adds up an amount over the team's traces, for a quota. Those that are being swept don't count.
-fn Traces.total_kept_by(self, team: Str, amount: fn(Trace) -> Int) -> Int {
+// Adds up an amount over the team's traces, for a quota.
+fn Traces.team_total(self, team: Str, amount: fn(Trace) -> Int) -> Int {
   var total = 0
-  for row in @traces.all().under(team) {
-    kept = row.value()
-    if not kept.is_discarded() { total += amount(kept) }
-  }
-
+  for row in @traces.all().under(team) { total += amount(row.value()) }
   total
 }
 
@@ -197,7 +193,7 @@ fn Traces.append(
   edit self,
   key: TraceKey,
   chunk: Chunk,
-  team_quota: Int = max_unchecked_bytes_per_team,
+  team_quota: Int = max_waiting_bytes_per_team,
 ) {
   claim @differs_only_in(old self, key)
   claim every sent: Sent {
@@ -207,8 +203,7 @@ fn Traces.append(
   }
 
   (team, id) = key
-  if @total_kept_by(team, kept => kept.bytes_received - kept.bytes_checked) + chunk.bytes.size
-      > team_quota {
+  if @team_total(team, row => row.bytes_waiting()) + chunk.bytes.size > team_quota {
     fail error.new(429, "The team's checks are behind. Send it again later.", code: "backlog_full")
   }
 
@@ -391,7 +386,7 @@ pub fn Traces.next_turn(self, key: TraceKey, team_quota: Int = max_violations_pe
   if not current.needs_checking() { return none }
 
   // A team has one turn at a time, so nothing else can take this room meanwhile.
-  room = team_quota - @total_kept_by(key.0, kept => kept.violations)
+  room = team_quota - @team_total(key.0, row => row.violations_kept())
   Turn {
     from: current.bytes_checked,
     input: @next_input(key, current),

@@ -101,7 +101,7 @@ test "a team's quota of violations counts only its own traces that have a report
   }
 
   all.mark_deleted(("team", "two"))
-  expect all.total_kept_by("team", kept => kept.violations) == 1
+  expect all.team_total("team", row => row.violations_kept()) == 1
 }
 
 test "a chunk of several pieces is checked whole, though a piece ends inside a line" {
