@@ -165,6 +165,27 @@ test "the bytes of a deleted trace count against the team's limit until they're 
   all.append(other, Chunk("1\n1\n1\n"), team_quota: 6)
 }
 
+test "a full team's rig is asked to try again while a deleted trace is being removed" {
+  var all = Traces(), tx = saved_state.fake_tx("", Moment.epoch())
+  for number in 1..10_000 {
+    all.traces.insert(("team", "{number}"), Trace("t", "rig id", "rig", tx.now))
+  }
+
+  all.add_uploaded(key, "x\n")
+  all.check_all(key)
+
+  // A failed trace keeps its place, whether or not it has been swept.
+  if each(true, false) { all.sweep_all() }
+  expect all.open(edit tx, fake_rig("team"), "t", one_signal) fails error.Error { status: 409, .. }
+
+  all.mark_deleted(key)
+  expect all.open(edit tx, fake_rig("team"), "t", one_signal) fails error.Error { status: 429, .. }
+
+  all.sweep_all()
+  _ = all.open(edit tx, fake_rig("team"), "t", one_signal)
+  expect all.open(edit tx, fake_rig("team"), "t", one_signal) fails error.Error { status: 409, .. }
+}
+
 type Slot = Int where 0 <= it <= 2
 type QuotaStep = send_good(Slot) | send_bad(Slot) | delete(Slot) | take_turn(Slot)
 
