@@ -152,6 +152,12 @@ pub fn Traces.open(edit self, edit tx: Tx, rig: Rig, name: Str, layout: Layout) 
     @stands_for((rig.team, result.id), Sent { layout, text: [] })
   }
 
+  // A rig is refused only if the team is full, and for good only if none of its traces is deleted.
+  claim succeeds == ((old @traces).count_in(:under(rig.team)) < max_traces_per_team)
+  claim if fails error.Error { status: 409, .. } {
+    every id: Text { @traces.row((rig.team, id))?.is_deleted != true }
+  }
+
   if @traces.count_under(rig.team) >= max_traces_per_team {
     fail error.conflict("A team can keep {max_traces_per_team} traces.", code: "too_many_traces")
   }
