@@ -26,7 +26,7 @@
 - A chunk gets 429 if its team would have over 1 GiB waiting to be checked or removed, or if it has waited 20 seconds behind the team's other chunks.
 - A team opens 4 MiB of layouts at a time, and a request that has waited 20 seconds behind them gets 429.
 - A trace may have 1,000,000 violations, which fit in a spreadsheet, and a team's traces 50,000,000 together. A trace that would pass either fails.
-- A team keeps up to 10,000 traces, until its engineers delete them. An unfinished one never expires.
+- A team keeps up to 10,000 traces, until its engineers delete them. If a deleted one is still being removed, a rig that needs its place gets 429. An unfinished one never expires.
 - A trace's bytes are dropped once they're checked, so it can't be downloaded or checked again. They leave the disk within a day.
 - A team's own traces share its turns, so a short one doesn't wait for a long one to end.
 - If a turn fails, as on a full disk, the trace stays as it was, and is tried again in about 10 seconds.

@@ -159,6 +159,11 @@ pub fn Traces.open(edit self, edit tx: Tx, rig: Rig, name: Str, layout: Layout) 
   }
 
   if @traces.count_under(rig.team) >= max_traces_per_team {
+    // A deleted trace holds its place until it's swept, or a team could pile them up in memory.
+    if @waiting_in(rig.team).any(key => @traces.get(key)?.is_deleted == true) {
+      fail error.new(429, "A deleted trace is being removed. Try again later.", code: "busy")
+    }
+
     fail error.conflict("A team can keep {max_traces_per_team} traces.", code: "too_many_traces")
   }
 
