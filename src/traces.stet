@@ -178,6 +178,14 @@ pub fn Traces.open(edit self, edit tx: Tx, rig: Rig, name: Str, layout: Layout) 
 pub fn Traces.add_chunk(edit self, rig: Rig, id: Str, number: Size, chunk: Chunk) -> TraceView {
   claim @differs_only_in(old self, (rig.team, id))
 
+  // The next chunk is counted once, and one that would leave a gap is refused.
+  claim if succeeds {
+    (old @traces).row((rig.team, id)) is some(earlier)
+      and number <= earlier.chunks
+      and @traces.row((rig.team, id)) is some(later)
+      and later.chunks == max(earlier.chunks, number + 1)
+  }
+
   // The next chunk goes on the end of what was sent, and a retry adds nothing.
   claim every sent: Sent {
     if succeeds and (old self).stands_for((rig.team, id), sent) {
