@@ -43,6 +43,11 @@ pub fn Teams.check_rules(self, before: Teams, edit tx: Tx) {
   kept_insiders = tx.keeps_rule("only a team's engineers change who is in it", only_insiders)
   proved require kept_insiders
 
+  // The rule above would take a removed team for a new one, and let anyone in to its traces.
+  none_removed = @teams.all_changes(before.teams, (_, _, later) => later is not none)
+  kept_teams = tx.keeps_rule("a team is never removed", none_removed)
+  proved require kept_teams
+
   // Its rigs could go on uploading, and nobody could stop them.
   never_empty = @seats.all_changes(before.seats, ((team, _), _, _) => @seats.count_under(team) > 0)
   tx.guard_rule("a team has an engineer", never_empty, message: "A team needs an engineer.")

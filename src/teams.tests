@@ -14,6 +14,17 @@ test "only a team's engineers change who is in it" {
   expect (tx.broken_rule is none) == (user == "ann")
 }
 
+test "a team can't be removed, even by its engineers" {
+  var before = Teams(), tx = saved_state.fake_tx("ann", Moment.epoch())
+  tx.skip_proof()
+  id = before.add(edit tx, "cpu")
+
+  var after = copy before
+  after.teams.remove(id)
+  after.check_rules(before, edit tx)
+  expect tx.broken_rule is not none
+}
+
 test "a team has up to 1,000 engineers, and one who leaves makes room" {
   var all = Teams()
   (cpu, now) = (fake_engineer("cpu"), Moment.epoch())
