@@ -5,7 +5,11 @@
 - **Does a run end when a one-hot group goes from none high to several high?** No. Both break the same rule, and the cycle after a run has to obey it.
 - **What is a trace's format?** The spec gives none. It's text, with a line of 0s and 1s for each cycle.
 - **Who manages a team?** The spec has no roles, so all of a team's engineers have the same rights. Anyone who can reach the server may sign up and create a team.
-- **What if a trace has too many violations to keep?** A report that was cut short would miss breaking cycles, so the trace fails, and has none.
+- **What if a trace has too many violations to keep?** A report that was cut short would miss breaking cycles, so the trace fails, and has none. Near a team's quota, which of its traces fails depends on which is checked first, and so on how they were sent. A check could wait for room instead.
+- **Should anyone be able to sign up?** Quotas and turns go by team, and an account may create 100. An 8 KB chunk can make a million violations, which took 190 MB of disk, and only the number of traces limits their layouts. So one account can fill the disk or the memory, which stops every team's uploads, or take 100 teams' turns. If strangers can reach the server, it needs invitations, or quotas for an account.
+- **Should an engineer have to accept a team?** Today anyone can add them to any number of teams, and then leave, so that they're the last engineer and can't. Invitations, or deleting a team, would end that.
+- **Should a rig's key end when its creator leaves?** It doesn't, so that benches keep working. Someone who kept a key can upload to the team, and use up its quotas, until it's revoked.
+- **How should a spreadsheet show a very large witness?** A whole group's names go in one cell, which can have 2 million characters, but Excel's cells hold 32,767. The cell could name just the group instead.
 
 ## What must always hold
 1. Every cycle that breaks a group's rule is in exactly one reported run for that group, and no other cycle is in any.
@@ -34,4 +38,4 @@
 - A rig's key works until it's revoked, even if the engineer who created it leaves.
 - An engineer is added to a team without being asked, and may leave unless they're its last. Teams and accounts can't be deleted.
 - An engineer may create 100 teams. A team has up to 1,000 engineers and 1,000 rigs.
-- In the spreadsheet, a name that could run as a formula or be read as a number has a ' before it.
+- In the spreadsheet, a name that could run as a formula or be changed as a number, such as 007, has a ' before it.
