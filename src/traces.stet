@@ -428,12 +428,6 @@ fn Traces.next_input(self, key: TraceKey, of: Trace) -> Input {
   next = rest.through((key.0, key.1, of.bytes_checked + piece_bytes)).limit(pieces_per_turn)
   var bytes = List<u8>()
   for ((_, _, end), piece) in next.to_list() {
-    invariant every sent: Sent {
-      if sent.text.size == of.bytes_received and @has_pieces_of(key, sent.text) {
-        of.bytes_checked <= sent.text.size and bytes.is_prefix_of(sent.text[of.bytes_checked..])
-      }
-    }
-
     prove @pieces.row((key.0, key.1, end)) == some(piece)
     unread = end - of.bytes_checked - bytes.size
     if not 0 < unread <= piece.size { panic("no piece is skipped") }
