@@ -1,6 +1,7 @@
 // Checks a trace a line at a time. Its bytes may be cut anywhere, even inside a line, and a Checker
 // can be saved between any two calls.
 import server/store
+import ./excuse
 import ./group { Group, fault_of }
 import ./layout { Layout }
 import ./lines { Lines }
@@ -17,6 +18,8 @@ pub type Checker {
   pub readonly violations: Size = 0,
   unfinished_line: List<u8> = [],
   runs: List<List<Run>>,  // by group
+  // By group. It's empty in a checker that was saved before groups had conditions.
+  excused_until: List<Size> = [],
 }
 
 pub Checker is store.Row
@@ -57,7 +60,10 @@ pub spec fn Checker.is_ready_after(self, layout: Layout, so_far: Lines) -> Bool 
 pub fn Checker.new(layout: Layout) -> Checker {
   claim result.is_ready_after(layout, Lines {})
 
-  Checker { runs: List.filled(layout.groups.size, List<Run>()) }
+  Checker {
+    runs: List.filled(layout.groups.size, List<Run>()),
+    excused_until: List.filled<Size>(layout.groups.size, 0),
+  }
 }
 
 // Reads through the first line break, or all of `bytes` if there's none. Returns how many it read.
@@ -121,6 +127,11 @@ fn Checker.add_cycle(edit self, layout: Layout, row: [u8]) {
   }
 
   for at, group in layout.groups {
+    if not group.unless.is_empty() {
+      @excused_until[at] = excuse.extend(@excused_until[at], group.unless, @cycles, row)
+      if @cycles < @excused_until[at] { continue }
+    }
+
     fault = group.fault_in(row) else continue
     count_before = @runs[at].size
     runs.add_fault(edit @runs[at], group, @cycles, fault)

@@ -1,3 +1,4 @@
+import ./excuse { Condition }
 import ./group { Fault, Rule }
 
 const layout_of_four = Layout {
@@ -7,6 +8,15 @@ const layout_of_four = Layout {
     Group { name: "two", rule: :one_hot, signals: [2, 3] },
     Group { name: "one", rule: :one_hot, signals: [3] },
     Group { name: "all", rule: :mutex, signals: [0, 1, 2, 3] },
+    Group {
+      name: "excused",
+      rule: :one_hot,
+      signals: [1, 2],
+      unless: [
+        Condition { signal: 0, level: :high, settle: 2 },
+        Condition { signal: 2, level: :low, settle: 0 },
+      ],
+    },
   ],
 }
 
@@ -29,8 +39,14 @@ fn report(chunks: [Str]) -> List<Violation> {
 
 fn high_signals(of: Group, row: [Bool]) -> List<Size> { of.signals.filter(signal => row[signal]) }
 
+fn is_excused_by(condition: Condition, rows: [[Bool; 4]], cycle: Int) -> Bool {
+  recent = rows[..cycle + 1].last_items(condition.settle + 1)
+  recent.any(row => row[condition.signal] == (condition.level is :high))
+}
+
 fn is_broken(of: Group, rows: [[Bool; 4]], cycle: Int) -> Bool {
   row = rows.get(cycle) else return false
+  if of.unless.any(condition => is_excused_by(condition, rows, cycle)) { return false }
   count = high_signals(of, row).size
   count >= 2 or (count == 0 and of.rule is :one_hot)
 }

@@ -1,10 +1,12 @@
 // A group of signals, and what it takes to break its rule on one cycle.
 //
 // A cycle is a row of the characters 0 and 1, and a signal is a position in that row.
+import ./excuse { Condition }
 
 pub type Rule = one_hot | mutex
 
-pub data Group { name: Text, rule: Rule, signals: List<Size> }
+// `unless` has every condition that applies to the group: the trace's, and then its own.
+pub data Group { name: Text, rule: Rule, signals: List<Size>, unless: List<Condition> = [] }
 
 // How one cycle breaks a group's rule.
 pub type Fault = none_high | both_high(Size, Size)

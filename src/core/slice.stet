@@ -78,7 +78,8 @@ fn read_lines(layout: Layout, edit checker: Checker, bytes: [u8], max_violations
     }
   }
 
-  steps_per_line = layout.signals.size + layout.groups.sum(group => group.signals.size)
+  steps_per_line =
+    layout.signals.size + layout.groups.sum(group => group.signals.size + group.unless.size)
   enough = min(checker.violations + max_new_violations, max_violations + 1)
   var at: Size = 0, steps = 0
   while at < bytes.size {

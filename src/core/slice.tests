@@ -1,3 +1,4 @@
+import ./excuse { Condition }
 import ./group { Group }
 
 // Two signals, and this many groups that each have both.
@@ -17,6 +18,21 @@ test "a slice ends once it has 2,000 violations to save" {
 
 test "a slice of a clean trace ends too, if its groups are costly" {
   expect first_slice(pairs(1_000), "00\n".repeat(3_000)).checker.cycles == 1_999
+}
+
+test "a group's conditions count toward a slice's steps" {
+  var costly = pairs(1_000)
+  for edit group in costly.groups {
+    group.unless = List.filled(2, Condition { signal: 0, level: :high, settle: 0 })
+  }
+
+  expect first_slice(costly, "00\n".repeat(3_000)).checker.cycles == 1_000
+}
+
+test "only violations that aren't excused count toward the limit" {
+  var excused = pairs(1)
+  excused.groups[0].unless = [Condition { signal: 0, level: :high, settle: 0 }]
+  expect first_slice(excused, "11\n00\n11\n", max_violations: 0).problem is none
 }
 
 test "a bad line stops the check at that line" {
