@@ -51,13 +51,29 @@ const groups = `
 
 const signals = `["idle","run","halt","gnt0","gnt1"]`
 
-fn new_trace(name: Str, signal_list: Str = signals, group_list: Str = groups) -> Text {
-  "\{\"name\":{json.quote(name)},\"signals\":{signal_list},\"groups\":{group_list}}"
+fn new_trace(
+  name: Str,
+  signal_list: Str = signals,
+  group_list: Str = groups,
+  unless: Str = "",
+) -> Text {
+  rest = "\"signals\":{signal_list},\"groups\":{group_list}{unless_field(unless)}"
+  "\{\"name\":{json.quote(name)},{rest}}"
+}
+
+// The field is left out if `list` is "".
+fn unless_field(list: Str) -> Text {
+  if list == "" { "" } else { ",\"unless\":{list}" }
 }
 
 // Returns the trace's path for the rig. For an engineer, it goes after the team's.
-fn open_trace(rig: TestClient, signal_list: Str = signals, group_list: Str = groups) -> Text {
-  reply = rig.post("/traces", new_trace("{rig.name} trace", signal_list, group_list))
+fn open_trace(
+  rig: TestClient,
+  signal_list: Str = signals,
+  group_list: Str = groups,
+  unless: Str = "",
+) -> Text {
+  reply = rig.post("/traces", new_trace("{rig.name} trace", signal_list, group_list, unless))
   "/traces/{reply.text_at("id")}"
 }
 
@@ -551,7 +567,12 @@ test "the JSON and the spreadsheet match the model, wherever the server restarts
   with_server(() => {
     bench = set_up_bench("ann")
     (rig, _) = bench.add_rig("rig")
-    path = open_trace(rig, json.encode(sample.signals()), json.encode(sample.named_groups()))
+    path = open_trace(
+      rig,
+      json.encode(sample.signals()),
+      json.encode(sample.named_groups()),
+      json.encode(sample.conditions()),
+    )
     text = sample.text()
     var rest = text[..]
     for number, drawn in chunks {
@@ -612,6 +633,156 @@ test "one team's backlog doesn't hold up another's check" {
   })
 }
 
+// ## Excuses
+
+const reset_signals = `["rst_n","a","b","c"]`
+
+fn state_unless(list: Str) -> Text {
+  `[{"name":"state","rule":"one_hot","signals":["a","b","c"]` + unless_field(list) + "}]"
+}
+
+fn in_reset(settle: Int) -> Text { `[{"signal":"rst_n","is":"low","settle":` + "{settle}}]" }
+
+// Sends `lines`, which have spaces between them, and waits for the check to end.
+fn check_lines(rig: TestClient, path: Str, lines: Str) -> Reply {
+  expect put_chunk(rig, path, 0, lines.replace(" ", "\n")).status() == 200
+  _ = finish(rig, path, 1)
+  outcome(rig, path)
+}
+
+// Checks a trace whose one group is `state`, and returns its path.
+fn check_state(rig: TestClient, unless: Str, lines: Str) -> Text {
+  path = open_trace(rig, reset_signals, state_unless(unless))
+  _ = check_lines(rig, path, lines)
+  path
+}
+
+fn Bench.violation_rows(self, path: Str) -> List<Text> {
+  @download(path)[1..].map(row => row.join(","))
+}
+
+const two_resets = "0000 0000 1000 1000 1100 1110 0110 1110 1011 1001"
+
+fn Bench.expect_two_resets_report(self, path: Str) {
+  expect @violation_rows(path) == [
+    "state,one_hot,3,3,3,none_high,a b c",
+    "state,one_hot,5,5,5,both_high,a b",
+    "state,one_hot,8,8,8,both_high,b c",
+  ]
+}
+
+test "cycles in reset, and those that settle after it, are in no run" {
+  with_server(() => {
+    bench = set_up_bench("ann")
+    (rig, _) = bench.add_rig("rig")
+    bench.expect_two_resets_report(check_state(rig, in_reset(1), two_resets))
+    for no_conditions in ["", "[]"] {
+      expect bench.violation_rows(check_state(rig, no_conditions, two_resets))
+        == ["state,one_hot,0,3,0,none_high,a b c", "state,one_hot,5,8,5,both_high,a b"]
+    }
+  })
+}
+
+test "settling goes on across chunks and a restart" {
+  with_server(() => {
+    bench = set_up_bench("ann")
+    (rig, _) = bench.add_rig("rig")
+    path = open_trace(rig, reset_signals, state_unless(in_reset(1)))
+    text = two_resets.replace(" ", "\n")
+    for at in 0..text.size {
+      if at == 7 * 5 {
+        expect becomes_true(1s, () => rig.get(path).int_at("cycles") == 7)
+        kill()
+        start([])
+      }
+
+      expect put_chunk(rig, path, at, text[at..at + 1]).status() == 200
+    }
+
+    expect finish(rig, path, text.size).status() == 202
+    expect outcome(rig, path).int_at("violations") == 3
+    bench.expect_two_resets_report(path)
+  })
+}
+
+test "a second reset starts the settling again, and an excused cycle ends a run" {
+  with_server(() => {
+    bench = set_up_bench("ann")
+    (rig, _) = bench.add_rig("rig")
+    expect bench.violation_rows(check_state(rig, in_reset(2), "0000 1000 0000 1000 1000 1000"))
+      == ["state,one_hot,5,5,5,none_high,a b c"]
+    expect bench.violation_rows(check_state(rig, in_reset(1), "1000 0110 1000 1000"))
+      == ["state,one_hot,0,0,0,none_high,a b c", "state,one_hot,3,3,3,none_high,a b c"]
+  })
+}
+
+test "a trace's conditions apply to every group, besides the group's own" {
+  with_server(() => {
+    bench = set_up_bench("ann")
+    (rig, _) = bench.add_rig("rig")
+    path = open_trace(
+      rig,
+      `["rst_n","sleep","a","b"]`,
+      `
+        [{"name":"state","rule":"one_hot","signals":["a","b"],
+          "unless":[{"signal":"sleep","is":"high","settle":1}]},
+         {"name":"grant","rule":"mutex","signals":["a","b"]}]
+        `,
+      unless: `[{"signal":"rst_n","is":"low"}]`,
+    )
+
+    _ = check_lines(rig, path, "0011 1111 1011 1011 1010")
+    expect bench.violation_rows(path)
+      == ["grant,mutex,1,3,1,both_high,a b", "state,one_hot,3,3,3,both_high,a b"]
+  })
+}
+
+test "a bad line is bad in reset too" {
+  with_server(() => {
+    (rig, _) = set_up_bench("ann").add_rig("rig")
+    expect rig.get(check_state(rig, in_reset(1), "0000 00x0")).text_at("problem") == "bad_line"
+  })
+}
+
+test "a mistake in a condition is refused, with where it is, and opens no trace" {
+  with_server(() => {
+    bench = set_up_bench("ann")
+    (rig, _) = bench.add_rig("rig")
+    names = ["rst_n", "a", "b", "c", "d", "e", "f", "g", "h"]
+    nine = names.map(name => json.object().put("signal", name).put("is", "low").finish())
+    signal_list = json.encode(names)
+    twice = `[{"signal":"rst_n","is":"low"},{"signal":"rst_n","is":"high"}]`
+    for (list, code, field) in [
+      (`[{"signal":"reset","is":"low"}]`, "unknown_signal", "unless[0].signal"),
+      (twice, "repeated_name", "unless[1].signal"),
+      (`[{"signal":"rst_n","is":"rising"}]`, "bad_request", "unless[0].is"),
+      (`[{"signal":"rst_n"}]`, "bad_request", "unless[0].is"),
+      (`[{"is":"low"}]`, "bad_request", "unless[0].signal"),
+      (`[{"signal":"rst_n","is":"low","setle":1}]`, "unknown_name", "unless[0].setle"),
+      (in_reset(-1)[..], "bad_request", "unless[0].settle"),
+      (in_reset(1_000_001)[..], "bad_request", "unless[0].settle"),
+      ("[{nine.join(",")}]"[..], "bad_request", "unless"),
+    ] {
+      of_trace = rig.post("/traces", new_trace("t", signal_list, state_unless(""), list))
+      of_group = rig.post("/traces", new_trace("t", signal_list, state_unless(list)))
+      for reply in [of_trace, of_group] {
+        expect reply.status() == 400 and reply.text_at("error") == code
+      }
+
+      expect of_trace.text_at("field") == field
+      expect of_group.text_at("field") == "groups[0].{field}"
+    }
+
+    expect bench.engineer.get("{bench.path}/traces").int_at("traces.size") == 0
+
+    // These are just within the limits.
+    for list in ["[{nine[..8].join(",")}]", in_reset(1_000_000)] {
+      expect rig.post("/traces", new_trace("t", signal_list, state_unless(list), list)).status()
+        == 201
+    }
+  })
+}
+
 // ## Deleting
 
 test "a trace that's deleted while it's checked is gone at once, and is then erased" {
@@ -644,7 +815,10 @@ fn set_up_customer(name: Str) -> Customer {
   _ = upload(rig, [])  // The tests can repeat this finish on any new trace.
 
   // A leak of a report is recognized by the name of its group.
-  own_trace = new_trace(name, group_list: groups.replace("state", "{name} state"))
+  unless = `[{"signal":"halt","is":"high","settle":1},{"signal":"gnt0","is":"low"}]`
+  own_groups =
+    groups.replace("state", "{name} state").replace(`"mutex"`, `"mutex"` + unless_field(unless))
+  own_trace = new_trace(name, group_list: own_groups, unless: unless)
   path = "/traces/{rig.post("/traces", own_trace).text_at("id")}"
   expect put_chunk(rig, path, 0, example).status() == 200 and finish(rig, path, 1).status() == 202
   _ = outcome(rig, path)

@@ -1,7 +1,8 @@
 // Drawn traces, and a slow, plain report of one, written from the spec's words. The report goes by
 // names, and calls none of the code that it's compared with.
+import ./core/excuse { Level }
 import ./core/group { Rule }
-import ./core/layout { NamedGroup, SignalName }
+import ./core/layout { NamedCondition, NamedGroup, SignalName }
 import ./violation_view { ViolationView, Witness }
 
 // ## Drawing a trace
@@ -9,14 +10,21 @@ import ./violation_view { ViolationView, Witness }
 
 pub type Signal = a | b | c | d | e | f
 
-// A signal that's drawn twice is listed once.
-pub data DrawnGroup { rule: Rule, first: Signal, others: List<Signal> }
+pub type ShortSettle = Int where 0 <= it <= 3
+pub data DrawnCondition { signal: Signal, level: Level, settle: ShortSettle }
+
+// With more than this, few cycles would be left to check.
+pub type DrawnConditions = List<DrawnCondition> where it.size <= 2
+
+// A signal that's drawn twice for a list is listed once.
+pub data DrawnGroup { rule: Rule, first: Signal, others: List<Signal>, unless: DrawnConditions }
 pub type DrawnGroups = List<DrawnGroup> where 1 <= it.size <= 5
 
 // A cycle is the signals that are high on it.
 pub data Sample {
   extra_signals: List<Signal>,
   groups: DrawnGroups,
+  unless: DrawnConditions?,  // It's optional so that many samples have none.
   cycles: List<List<Signal>>,
   is_crlf: Bool,
   ends_with_break: Bool,
@@ -30,8 +38,20 @@ fn DrawnGroup.members(self) -> List<Signal> { [@first] + @others }
 
 // The trace's order of signals has nothing to do with a group's.
 pub fn Sample.signals(self) -> List<SignalName> {
-  names(@extra_signals + @groups.flat_map(each => each.members()).reversed())
+  conditions = (@unless else []) + @groups.flat_map(each => each.unless)
+  members = @groups.flat_map(each => each.members())
+  names(@extra_signals + members.reversed() + conditions.map(each => each.signal))
 }
+
+fn named_conditions(drawn: [DrawnCondition]) -> List<NamedCondition> {
+  Map.of(drawn, each => (each.signal, each)).values().map(each => NamedCondition {
+    signal: names([each.signal])[0],
+    level: each.level,
+    settle: each.settle,
+  })
+}
+
+pub fn Sample.conditions(self) -> List<NamedCondition> { named_conditions(@unless else []) }
 
 // The names go backward, so that a report sorted by name would be wrong.
 pub fn Sample.named_groups(self) -> List<NamedGroup> {
@@ -39,6 +59,7 @@ pub fn Sample.named_groups(self) -> List<NamedGroup> {
     name: "g{@groups.size - at}",
     rule: @groups[at].rule,
     signals: names(@groups[at].members()),
+    unless: named_conditions(@groups[at].unless),
   })
 }
 
@@ -63,9 +84,19 @@ pub fn Sample.text(self) -> Text {
 
 // ## Its report
 
-// Returns none if the cycle obeys the rule, or isn't in the trace.
+fn Sample.is_excused(self, of: NamedGroup, cycle: Int) -> Bool {
+  for condition in @conditions() + of.unless {
+    for at in max(cycle - condition.settle, 0)..=cycle {
+      if @is_high(at, condition.signal) == (condition.level is :high) { return true }
+    }
+  }
+
+  false
+}
+
+// Returns none if the cycle obeys the rule, is excused, or isn't in the trace.
 fn Sample.witness_at(self, of: NamedGroup, cycle: Int) -> Witness? {
-  if cycle < 0 or cycle >= @cycles.size { return none }
+  if cycle < 0 or cycle >= @cycles.size or @is_excused(of, cycle) { return none }
   members = of.signals.map(name => Text(name))
   match members.filter(name => @is_high(cycle, name)) {
     [one, other, ..] => Witness { cycle, kind: :both_high, signals: [one, other] }

@@ -227,7 +227,7 @@ type Step = send(ByteCount) | resend_last | check(ByteCount)
 data Upload { id: Text, text: Text, chunks: List<Text> = [] }
 
 fn Upload.open(edit all: Traces, edit tx: Tx, sample: Sample) -> Upload {
-  resolved = Layout(sample.signals(), sample.named_groups())
+  resolved = Layout(sample.signals(), sample.named_groups(), sample.conditions())
   Upload { id: all.open(edit tx, fake_rig("team"), "t", resolved).id, text: sample.text() }
 }
 

@@ -1,9 +1,11 @@
-// What a rig says about a trace: its signals, and the groups to check.
+// What a rig says about a trace: its signals, the groups to check, and when to excuse them.
 import json { Json }
+import ./excuse { Condition, Level, Settle }
 import ./group { Group, Rule }
 
 const max_signals = 10_000
 const max_groups = 1_000
+const max_conditions = 8
 
 pub type Name = Text
   where not it.is_blank() and it.char_count() <= 200, "must have 1 to 200 characters"
@@ -16,7 +18,18 @@ pub type SignalName = Text
 pub type SignalNames = List<SignalName>
   where 1 <= it.size <= max_signals, "must have 1 to 10,000 signals"
 
-pub data NamedGroup is Json { name: Name, rule: Rule, signals: SignalNames }
+pub data NamedCondition { signal: SignalName, level: Level, settle: Settle = 0 }
+pub NamedCondition is Json { level as "is" }
+
+pub type NamedConditions = List<NamedCondition>
+  where it.size <= max_conditions, "must have at most 8 conditions"
+
+pub data NamedGroup is Json {
+  name: Name,
+  rule: Rule,
+  signals: SignalNames,
+  unless: NamedConditions = [],
+}
 
 pub type NamedGroups = List<NamedGroup>
   where 1 <= it.size <= max_groups, "must have 1 to 1,000 groups"
@@ -24,20 +37,34 @@ pub type NamedGroups = List<NamedGroup>
 // A group's signals are positions in `signals`, which is also the order of a cycle's bits.
 pub data Layout { signals: List<Text>, groups: List<Group> }
 
+// A list whose members name some of the trace's signals. The number is a group's position.
+pub type Listing = group_signals(Int) | group_conditions(Int) | trace_conditions
+
 // The numbers are positions in the lists that were given.
 pub type Mistake =
   | repeated_signal(Int)
   | repeated_group(Int)
-  | unknown_member(group: Int, member: Int)
-  | repeated_member(group: Int, member: Int)
+  | unknown_member(listing: Listing, member: Int)
+  | repeated_member(listing: Listing, member: Int)
 
-// Whether no name is listed twice, and each group lists only signals that the trace has.
-spec fn is_consistent(signals: [SignalName], named_groups: [NamedGroup]) -> Bool {
+// Whether no name is listed twice, and each list has only signals that the trace has.
+spec fn is_consistent(
+  signals: [SignalName],
+  named_groups: [NamedGroup],
+  unless: [NamedCondition],
+) -> Bool {
   are_distinct(signals)
+    and are_usable(unless, signals)
     and (every j in 0..named_groups.size {
       every i in 0..j { named_groups[i].name != named_groups[j].name }
     })
-    and every named in named_groups { are_members(named.signals, signals) }
+    and every named in named_groups {
+      are_members(named.signals, signals) and are_usable(named.unless, signals)
+    }
+}
+
+spec fn are_usable(conditions: [NamedCondition], signals: [SignalName]) -> Bool {
+  are_members(conditions.map(each => each.signal), signals)
 }
 
 spec fn are_distinct(names: [SignalName]) -> Bool {
@@ -57,14 +84,34 @@ spec fn points_to(members: [Size], names: [SignalName], signals: [SignalName]) -
   }
 }
 
-spec fn is_resolved(resolved: Group, named: NamedGroup, signals: [SignalName]) -> Bool {
+// Whether `conditions` say what `named` do, in the same order.
+pub spec fn mean(conditions: [Condition], named: [NamedCondition], signals: [Text]) -> Bool {
+  conditions.size == named.size and every at in 0..named.size {
+    conditions[at].signal < signals.size
+      and signals[conditions[at].signal] == named[at].signal
+      and (conditions[at].level, conditions[at].settle) == (named[at].level, named[at].settle)
+  }
+}
+
+spec fn is_resolved(
+  resolved: Group,
+  named: NamedGroup,
+  signals: [SignalName],
+  unless: [NamedCondition],
+) -> Bool {
   resolved.name == named.name
     and resolved.rule == named.rule
     and points_to(resolved.signals, named.signals, signals)
+    and mean(resolved.unless, unless + named.unless, signals)
 }
 
-pub fn Layout.new(signals: SignalNames, named_groups: NamedGroups) -> Layout {
-  claim succeeds == is_consistent(signals, named_groups)
+// `unless` applies to every group, besides the group's own.
+pub fn Layout.new(
+  signals: SignalNames,
+  named_groups: NamedGroups,
+  unless: NamedConditions = [],
+) -> Layout {
+  claim succeeds == is_consistent(signals, named_groups, unless)
 
   // The signals and the groups are those that the rig named, in its order.
   claim if succeeds {
@@ -74,7 +121,7 @@ pub fn Layout.new(signals: SignalNames, named_groups: NamedGroups) -> Layout {
 
   claim if succeeds {
     result.groups.size == named_groups.size and every at in 0..named_groups.size {
-      is_resolved(result.groups[at], named_groups[at], signals)
+      is_resolved(result.groups[at], named_groups[at], signals, unless)
     }
   }
 
@@ -91,17 +138,24 @@ pub fn Layout.new(signals: SignalNames, named_groups: NamedGroups) -> Layout {
     positions[name] = position
   }
 
+  shared = find_conditions(positions, unless, :trace_conditions, proof_only(signals))
   var names = Set<Text>(), groups = List<Group>()
   for at, named in named_groups {
-    invariant is_consistent(signals, named_groups[..at]) and groups.size == at
+    invariant is_consistent(signals, named_groups[..at], unless) and groups.size == at
     invariant every name: Text {
       names.has(name) == any i in 0..at { named_groups[i].name == name }
     }
 
     if names.has(named.name) { fail Mistake.repeated_group(at) }
     names.add(named.name)
-    members = find_members(positions, named.signals, at, proof_only(signals))
-    groups.push(Group { name: named.name, rule: named.rule, signals: members })
+    members = find_members(positions, named.signals, :group_signals(at), proof_only(signals))
+    own = find_conditions(positions, named.unless, :group_conditions(at), proof_only(signals))
+    groups.push(Group {
+      name: named.name,
+      rule: named.rule,
+      signals: members,
+      unless: shared + own,
+    })
   }
 
   Layout { signals: signals.map(name => Text(name)), groups }
@@ -115,7 +169,7 @@ spec fn is_index(positions: Map<Text, Size>, signals: [SignalName]) -> Bool {
 fn find_members(
   positions: Map<Text, Size>,
   names: [SignalName],
-  group_at: Int,
+  listing: Listing,
   signals: ProofOnly<List<SignalName>>,
 ) -> List<Size> {
   proved require is_index(positions, signals)
@@ -130,11 +184,29 @@ fn find_members(
     invariant every member in seen { members.has(member) }
     invariant every i in 0..at { positions.get(names[i]) == some(members[i]) }
 
-    position = positions.get(name) else fail Mistake.unknown_member(group_at, at)
-    if seen.has(position) { fail Mistake.repeated_member(group_at, at) }
+    position = positions.get(name) else fail Mistake.unknown_member(listing, at)
+    if seen.has(position) { fail Mistake.repeated_member(listing, at) }
     seen.add(position)
     members.push(position)
   }
 
   members
+}
+
+fn find_conditions(
+  positions: Map<Text, Size>,
+  named: [NamedCondition],
+  listing: Listing,
+  signals: ProofOnly<List<SignalName>>,
+) -> List<Condition> {
+  proved require is_index(positions, signals)
+  claim succeeds == are_usable(named, signals)
+  claim if succeeds { mean(result, named, signals) }
+
+  members = find_members(positions, named.map(each => each.signal), listing, signals)
+  List.filled_by(named.size, at => Condition {
+    signal: members[at],
+    level: named[at].level,
+    settle: named[at].settle,
+  })
 }

@@ -10,8 +10,20 @@ test "groups refer to signals by position, and may share them" {
 test "a name that's repeated or unknown is refused" {
   expect Layout(["a", "a"], [mutex("x", ["a"])]) fails :repeated_signal(1)
   expect Layout(["a"], [mutex("x", ["a"]), mutex("x", ["a"])]) fails :repeated_group(1)
-  expect Layout(["a"], [mutex("x", ["a", "A"])]) fails :unknown_member(0, 1)
-  expect Layout(["a", "b"], [mutex("x", ["a", "b", "a"])]) fails :repeated_member(0, 2)
+  expect Layout(["a"], [mutex("x", ["a", "A"])]) fails :unknown_member(:group_signals(0), 1)
+  expect Layout(["a", "b"], [mutex("x", ["a", "b", "a"])]) fails :repeated_member(
+    :group_signals(0),
+    2,
+  )
+}
+
+test "a group has the trace's conditions and then its own, which may be on the same signal" {
+  own = NamedCondition { signal: "b", level: :high, settle: 2 }
+  groups = [NamedGroup { ..mutex("x", ["b"]), unless: [own] }, mutex("y", ["a"])]
+  layout = Layout(["a", "b"], groups, [NamedCondition { signal: "b", level: :low }])
+  shared = Condition { signal: 1, level: :low, settle: 0 }
+  expect layout.groups[0].unless == [shared, Condition { signal: 1, level: :high, settle: 2 }]
+  expect layout.groups[1].unless == [shared]
 }
 
 test "a signal's name may be a path into a design, but has no spaces" {

@@ -5,7 +5,7 @@ import server/http { Accepted, Created, Reply, Request, Response, SignedIn }
 import server/slots
 import server/verbs { Verbs }
 import ../access
-import ../core/layout { Layout, Mistake, Name, NamedGroups, SignalNames }
+import ../core/layout { Layout, Listing, Mistake, Name, NamedConditions, NamedGroups, SignalNames }
 import ../state { database }
 import ../trace { TraceView }
 import ../traces { Chunk }
@@ -29,7 +29,12 @@ pub fn add_routes(edit router: http.Router<Text>) {
   })
 }
 
-data NewTrace is Json { name: Name, signals: SignalNames, groups: NamedGroups }
+data NewTrace is Json {
+  name: Name,
+  signals: SignalNames,
+  groups: NamedGroups,
+  unless: NamedConditions = [],
+}
 
 fn open(
   caller: SignedIn<Text>,
@@ -47,7 +52,7 @@ fn open(
     max_wait,
     () => {
       new = unread.read()
-      resolved = Layout(new.signals, new.groups) catch mistake { fail refusal(mistake) }
+      resolved = Layout(new.signals, new.groups, new.unless) catch mistake { fail refusal(mistake) }
       database.write(request, caller, (state, tx) => {
         rig = access.rig(tx.members, caller)
         Created(state.traces.open(edit tx, rig, new.name, resolved)).respond()
@@ -62,8 +67,16 @@ fn refusal(mistake: Mistake) -> error.Error {
   match mistake {
     :repeated_signal(at) => error.with_field(repeated, "signals[{at}]")
     :repeated_group(at) => error.with_field(repeated, "groups[{at}].name")
-    :repeated_member(group, at) => error.with_field(repeated, "groups[{group}].signals[{at}]")
-    :unknown_member(group, at) => error.with_field(unknown, "groups[{group}].signals[{at}]")
+    :repeated_member(listing, at) => error.with_field(repeated, member_field(listing, at))
+    :unknown_member(listing, at) => error.with_field(unknown, member_field(listing, at))
+  }
+}
+
+fn member_field(listing: Listing, at: Int) -> Text {
+  match listing {
+    :group_signals(group) => "groups[{group}].signals[{at}]"
+    :group_conditions(group) => "groups[{group}].unless[{at}].signal"
+    :trace_conditions => "unless[{at}].signal"
   }
 }
 
