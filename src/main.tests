@@ -411,6 +411,8 @@ test "a trace that stops inside a line fails, and an empty one is clean" {
 
 // ## Reports
 
+const report_forms = ["violations", "violations.csv", "groups"]
+
 // The columns are idle, run, halt, gnt0 and gnt1.
 const example = "00000\n00011\n01111\n10011\n10010\n00000\n"
 
@@ -420,10 +422,16 @@ const example_report = [
   `{"group":"state","rule":"one_hot","first_cycle":5,"last_cycle":5,"witness":{"cycle":5,"kind":"none_high","signals":["idle","run","halt"]}}`,
 ]
 
+const example_summary = [
+  `{"group":"state","rule":"one_hot","verdict":"broken","violations":2,"first_broken_cycle":0,"broken_cycles":4,"good_cycles":2,"excused_cycles":0,"unless":[]}`,
+  `{"group":"grant","rule":"mutex","verdict":"broken","violations":1,"first_broken_cycle":1,"broken_cycles":3,"good_cycles":3,"excused_cycles":0,"unless":[]}`,
+]
+
 fn Bench.expect_example_report(self, rig: TestClient, path: Str) {
   expect outcome(rig, path).int_at("violations") == 3
   report = @engineer.get("{@path}{path}/violations")
   expect report.json_at("violations") == "[{example_report.join(",")}]"
+  expect @engineer.get("{@path}{path}/groups").json_at("groups") == "[{example_summary.join(",")}]"
 }
 
 test "the report is the same wherever the trace is cut" {
@@ -469,7 +477,7 @@ test "there's no report while a trace is unfinished, or once it has failed" {
     path = open_trace(rig)
     expect put_chunk(rig, path, 0, example).status() == 200
     wait(1m)
-    reports = ["violations", "violations.csv"].map(form => "{bench.path}{path}/{form}")
+    reports = report_forms.map(form => "{bench.path}{path}/{form}")
     for report in reports {
       expect bench.engineer.get(report).text_at("error") == "not_done"
     }
@@ -592,6 +600,8 @@ test "the JSON and the spreadsheet match the model, wherever the server restarts
     expected = sample.report()
     page = bench.engineer.get("{bench.path}{path}/violations?limit=1000")
     expect page.json_at("violations") == json.encode(expected)
+    summary = bench.engineer.get("{bench.path}{path}/groups")
+    expect summary.json_at("groups") == json.encode(sample.summary())
     expect bench.download(path)[1..].map(row => row.join("|")) == expected.map(sheet_row)
   })
 }
@@ -783,6 +793,59 @@ test "a mistake in a condition is refused, with where it is, and opens no trace"
   })
 }
 
+// ## Summaries
+
+test "a summary has a null where nothing broke, and every condition's settle" {
+  with_server(() => {
+    bench = set_up_bench("ann")
+    (rig, _) = bench.add_rig("rig")
+    path = check_state(rig, `[{"signal":"rst_n","is":"low"}]`, "0000 1100")
+    expect bench.engineer.get("{bench.path}{path}/groups").body
+      == `{"groups":[{"group":"state","rule":"one_hot","verdict":"clean","violations":0,"first_broken_cycle":null,"broken_cycles":0,"good_cycles":1,"excused_cycles":1,"unless":[{"signal":"rst_n","is":"low","settle":0}]}],"next":null}`
+  })
+}
+
+test "a summary is paged as violations are, and a cursor from elsewhere gets the first page" {
+  with_server(() => {
+    bench = set_up_bench("ann")
+    (rig, _) = bench.add_rig("rig")
+    (one, other) = (upload(rig, [example]), upload(rig, [example]))
+    wait(1s)
+    list = each("groups", "violations")
+    url = "{bench.path}{one}/{list}"
+    first = bench.engineer.get("{url}?limit=1")
+    second = bench.engineer.get("{url}?from={first.text_at("next")}")
+    expect first.int_at("{list}.size") == 1 and first.text_at("{list}.0.group") == "state"
+    expect second.text_at("{list}.0.group") == "grant" and second.json_at("next") == "null"
+
+    foreign = bench.engineer.get("{bench.path}{other}/{list}?limit=1").text_at("next")
+    for cursor in [foreign, "1"] {
+      expect bench.engineer.get("{url}?limit=1&from={cursor}").body == first.body
+    }
+
+    for limit in [0, 1_001] {
+      expect bench.engineer.get("{url}?limit={limit}").status() == 400
+    }
+  })
+}
+
+test "a rig and another team's engineer are refused every form of the report alike" {
+  with_server(() => {
+    (bench, stranger) = (set_up_bench("ann"), set_up_bench("bo"))
+    (rig, _) = bench.add_rig("rig")
+    path = upload(rig, [example])
+    _ = outcome(rig, path)
+    for (client, team, status) in [
+      (rig, bench.path, 401),
+      (stranger.engineer, bench.path, 404),
+      (stranger.engineer, stranger.path, 404),
+    ] {
+      replies = report_forms.map(form => client.get("{team}{path}/{form}"))
+      expect replies.all(reply => reply.status() == status and reply.body == replies[0].body)
+    }
+  })
+}
+
 // ## Deleting
 
 test "a trace that's deleted while it's checked is gone at once, and is then erased" {
@@ -822,7 +885,7 @@ fn set_up_customer(name: Str) -> Customer {
   path = "/traces/{rig.post("/traces", own_trace).text_at("id")}"
   expect put_chunk(rig, path, 0, example).status() == 200 and finish(rig, path, 1).status() == 202
   _ = outcome(rig, path)
-  for form in ["violations", "violations.csv"] {
+  for form in report_forms {
     expect bench.engineer.get("{bench.path}{path}/{form}").contains(name)
   }
 

@@ -3,6 +3,7 @@
 import ./core/excuse { Level }
 import ./core/group { Rule }
 import ./core/layout { NamedCondition, NamedGroup, SignalName }
+import ./group_view { ConditionView, GroupView }
 import ./violation_view { ViolationView, Witness }
 
 // ## Drawing a trace
@@ -119,4 +120,29 @@ pub fn Sample.report(self) -> List<ViolationView> {
   }
 
   report
+}
+
+// ## Its summary
+
+pub fn Sample.summary(self) -> List<GroupView> {
+  (report, cycles) = (@report(), List.filled_by(@cycles.size, cycle => cycle))
+  @named_groups().map(of => {
+    violations = report.count(each => each.group == of.name)
+    checked = cycles.filter(cycle => not @is_excused(of, cycle))
+    broken = checked.filter(cycle => @witness_at(of, cycle) is not none)
+    good = checked.filter(cycle => @witness_at(of, cycle) is none)
+    GroupView {
+      group: of.name,
+      rule: of.rule,
+      verdict: if violations > 0 { :broken } else if good.size > 0 { :clean } else { :unchecked },
+      violations,
+      first_broken_cycle: broken.first(),
+      broken_cycles: broken.size,
+      good_cycles: good.size,
+      excused_cycles: cycles.count(cycle => @is_excused(of, cycle)),
+      unless: (@conditions() + of.unless).map(each => {
+        ConditionView { signal: each.signal, level: each.level, settle: each.settle }
+      }),
+    }
+  })
 }

@@ -12,6 +12,8 @@ import ./core/layout { Layout }
 import ./core/lines { Lines, lines_of }
 import ./core/runs { Run, runs_of }
 import ./core/slice { Input, Slice }
+import ./core/tally { Tally }
+import ./group_view { GroupView }
 import ./teams { Teams }
 import ./trace { Trace, TraceKey, TraceView }
 import ./violation_view { ViolationView }
@@ -51,6 +53,8 @@ pub type Traces {
   checkers: store.Table<TraceKey, Checker, store.OnDisk> = store.Table(),
   // By first cycle and then group, which is a report's order.
   violations: store.Table<(Text, Text, Int, Int), Run, store.OnDisk> = store.Table(),
+  // By group, once the trace is done.
+  tallies: store.Table<TraceKey, List<Tally>, store.OnDisk> = store.Table(),
 }
 
 pub Traces is store.Tables
@@ -58,13 +62,20 @@ pub Traces is store.Tables
 pub fn Traces.new() -> Traces { Traces {} }
 
 pub fn Traces.check_rules(self, before: Traces, edit tx: Tx) {
-  // A report is its violations, the layout that gives them their names, and its trace's outcome.
+  // A report is its violations and tallies, the layout that names them, and its trace's outcome.
   report_is_final = @violations.all_changes(before.violations, ((team, id, _, _), _, _) => {
     not (before.traces.get((team, id)) is some(earlier) and earlier.has_report())
   })
 
   kept_report = tx.keeps_rule("a finished report never changes", report_is_final)
   proved require kept_report
+
+  summary_is_final = @tallies.all_changes(before.tallies, (key, _, _) => {
+    not (before.traces.get(key) is some(earlier) and earlier.has_report())
+  })
+
+  kept_summary = tx.keeps_rule("a finished summary never changes", summary_is_final)
+  proved require kept_summary
 
   layout_is_fixed = @layouts.all_changes(before.layouts, (key, _, _) => {
     earlier = before.traces.get(key) else return true
@@ -345,6 +356,33 @@ fn page_item(layout: Layout, group: Int, run: Run) -> ViolationView? {
   ViolationView(layout, group, run)
 }
 
+// A page of the report's summary, in the groups' order. Fails as `report_page` does.
+pub fn Traces.summary_page(
+  self,
+  engineer: Engineer,
+  id: Str,
+  cursor: Str,
+  limit: Size,
+) -> store.Page<GroupView> {
+  checked = @for_engineer(engineer, id)
+  checked.require_report()
+  layout = @layouts.get((engineer.team, id)) else panic("a trace has a layout")
+  tallies = @tallies.get((engineer.team, id)) else panic("a trace that's done has tallies")
+  start = page_start(cursor, id, layout.groups.size)
+  end = min(start + limit, layout.groups.size)
+  store.Page {
+    items: List.filled_by(end - start, at => {
+      GroupView(layout, start + at, tallies[start + at], checked.cycles)
+    }),
+    next: if end < layout.groups.size { "{id}-{end}" } else { none },
+  }
+}
+
+// As with the store's own pages, a cursor that isn't from this list gets the first page.
+fn page_start(cursor: Str, id: Str, group_count: Size) -> Size {
+  if cursor.strip_prefix("{id}-")?.to_int() is some(at) and 0 <= at < group_count { at } else { 0 }
+}
+
 // ## For the background checks
 // These reach any team's rows, so package.stet keeps them from the routes.
 
@@ -457,6 +495,7 @@ pub fn Traces.save_turn(edit self, key: TraceKey, from: Size, checked: Slice) {
 
   @save_violations(key, checked.found)
   if current.outcome is none { @checkers.put(key, checked.checker) } else { @checkers.remove(key) }
+  if current.outcome is some(:done) { @tallies.put(key, checked.checker.tallies) }
   @traces.put(key, current)
 
   prove every sent: Sent {
@@ -510,6 +549,7 @@ pub fn Traces.sweep(edit self, key: TraceKey) {
 
   @layouts.remove(key)
   @checkers.remove(key)
+  @tallies.remove(key)
   current.mark_swept()
   if current.is_deleted { @traces.remove(key) } else { @traces.put(key, current) }
 }

@@ -46,6 +46,7 @@ test "a deleted trace leaves no rows, and takes none of another's" {
   expect all.traces.all().keys() == [other] and all.layouts.size() == 1
   expect all.chunk_hashes.size() == 1 and all.pieces.size() == 0
   expect all.checkers.size() == 0 and all.violations.size() == 4_500
+  expect all.tallies.all().keys() == [other]
 }
 
 test "a failed trace keeps only its record" {
@@ -56,7 +57,7 @@ test "a failed trace keeps only its record" {
   all.sweep_all()
   expect all.traces.get(key)?.outcome == :failed(:bad_line)
   expect all.layouts.size() + all.chunk_hashes.size() + all.pieces.size() == 0
-  expect all.checkers.size() + all.violations.size() == 0
+  expect all.checkers.size() + all.violations.size() + all.tallies.size() == 0
 }
 
 test "each team that has a trace to check or to sweep is listed once" {
@@ -265,6 +266,16 @@ fn Traces.whole_report(self, id: Str, page_size: Int) -> List<ViolationView> {
   }
 }
 
+fn Traces.whole_summary(self, id: Str, page_size: Size) -> List<GroupView> {
+  var summary = List<GroupView>(), cursor = ""
+  loop {
+    page = @summary_page(fake_engineer("team"), id, cursor, page_size)
+    expect 1 <= page.items.size <= page_size
+    summary.extend(page.items)
+    cursor = page.next else return summary
+  }
+}
+
 test "two traces' reports match the model, however their chunks and turns are mixed" (
   samples: [Sample; 2],
   steps: List<(Bool, Step)>,
@@ -281,6 +292,7 @@ test "two traces' reports match the model, however their chunks and turns are mi
   for at, sample in samples {
     (id, expected) = (uploads[at].id, sample.report())
     expect all.whole_report(id, page_size) == expected
+    expect all.whole_summary(id, page_size) == sample.summary()
     done = all.for_engineer(fake_engineer("team"), id)
     expect done.cycles == sample.cycles.size and done.violations == expected.size
   }
@@ -320,6 +332,17 @@ test "a finished report can't gain or lose a violation, until its trace is delet
 
   all.mark_deleted(key)
   expect is_allowed(all, after => after.sweep(key))
+}
+
+test "a finished summary can't change, until its trace is deleted" {
+  var all = Traces()
+  all.add_uploaded(key, "0\n1\n")
+  all.check_all(key)
+  expect not is_allowed(all, after => after.tallies.put(key, [Tally {}]))
+  expect not is_allowed(all, after => after.tallies.remove(key))
+
+  all.mark_deleted(key)
+  expect is_allowed(all, after => after.sweep_all())
 }
 
 test "a trace's layout can't change, until it's deleted" {

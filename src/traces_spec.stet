@@ -94,7 +94,8 @@ pub spec fn Traces.differs_only_in(self, before: Traces, key: TraceKey) -> Bool 
     at == key
       or (identical(@traces.row(at), before.traces.row(at))
         and identical(@layouts.row(at), before.layouts.row(at))
-        and identical(@checkers.row(at), before.checkers.row(at)))
+        and identical(@checkers.row(at), before.checkers.row(at))
+        and identical(@tallies.row(at), before.tallies.row(at)))
   })
     and (every at: (Text, Text, Int) {
       (at.0, at.1) == key

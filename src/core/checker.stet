@@ -6,6 +6,7 @@ import ./group { Group, fault_of }
 import ./layout { Layout }
 import ./lines { Lines }
 import ./runs { Run, runs_of }
+import ./tally { Tally }
 
 // The line for the next cycle doesn't have a 0 or a 1 for each signal.
 pub data BadLine {}
@@ -18,8 +19,9 @@ pub type Checker {
   pub readonly violations: Size = 0,
   unfinished_line: List<u8> = [],
   runs: List<List<Run>>,  // by group
-  // By group. It's empty in a checker that was saved before groups had conditions.
+  // These are by group too, but stay empty if the check began before there were excuses.
   excused_until: List<Size> = [],
+  pub readonly tallies: List<Tally> = [],
 }
 
 pub Checker is store.Row
@@ -63,6 +65,7 @@ pub fn Checker.new(layout: Layout) -> Checker {
   Checker {
     runs: List.filled(layout.groups.size, List<Run>()),
     excused_until: List.filled<Size>(layout.groups.size, 0),
+    tallies: List.filled(layout.groups.size, Tally {}),
   }
 }
 
@@ -129,13 +132,18 @@ fn Checker.add_cycle(edit self, layout: Layout, row: [u8]) {
   for at, group in layout.groups {
     if not group.unless.is_empty() {
       @excused_until[at] = excuse.extend(@excused_until[at], group.unless, @cycles, row)
-      if @cycles < @excused_until[at] { continue }
+      if @cycles < @excused_until[at] {
+        @tallies[at].excused_cycles += 1
+        continue
+      }
     }
 
     fault = group.fault_in(row) else continue
     count_before = @runs[at].size
     runs.add_fault(edit @runs[at], group, @cycles, fault)
-    @violations += @runs[at].size - count_before
+    begins_run = @runs[at].size > count_before
+    if begins_run { @violations += 1 }
+    if edit @tallies.get(at) is some(tally) { tally.add_broken_cycle(@cycles, begins_run) }
   }
 
   @cycles += 1

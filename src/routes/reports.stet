@@ -5,6 +5,7 @@ import server/sheets
 import server/store
 import server/verbs { Verbs }
 import ../access
+import ../group_view { GroupView }
 import ../state { database }
 import ../trace { TraceView }
 import ../violation_view { ViolationView }
@@ -15,6 +16,7 @@ pub fn add_routes(edit router: http.Router<Text>) {
   router.write("DELETE /teams/:team/traces/:id", delete)
   router.read("GET /teams/:team/traces/:id/violations", violations)
   router.stream("GET /teams/:team/traces/:id/violations.csv", download)
+  router.read("GET /teams/:team/traces/:id/groups", groups)
 }
 
 type PageSize = Int where 1 <= it <= 1_000
@@ -86,5 +88,22 @@ fn read_page(
 ) -> store.Page<ViolationView> {
   database.read(request, state => {
     state.traces.report_page(access.engineer(state.teams, caller, team), id, cursor, limit)
+  })
+}
+
+data GroupList { groups: List<GroupView>, next: Text? }
+GroupList is Json { writes_null = true }
+
+fn groups(
+  caller: SignedIn<Text>,
+  request: Request,
+  team: Str,
+  id: Str,
+  paging: Paging,
+) -> GroupList {
+  database.read(request, state => {
+    engineer = access.engineer(state.teams, caller, team)
+    page = state.traces.summary_page(engineer, id, paging.from, paging.limit)
+    GroupList { groups: page.items, next: page.next }
   })
 }
