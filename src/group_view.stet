@@ -1,4 +1,5 @@
 // A group's summary as an engineer is shown it, with names in place of positions.
+import csv
 import json { Json }
 import ./core/excuse { Level }
 import ./core/group { Rule }
@@ -40,4 +41,38 @@ pub fn GroupView.new(layout: Layout, group_at: Int, tally: Tally, cycles: Size) 
       settle: each.settle,
     }),
   }
+}
+
+// A name that could run as a formula, or be read as a number, is marked as text.
+pub fn sheet_of(groups: [GroupView]) -> csv.Writer {
+  var sheet = csv.Writer.for_people(',', [
+    :words,
+    :general,
+    :general,
+    :general,
+    :general,
+    :general,
+    :general,
+    :general,
+    :words,
+  ])
+
+  sheet.write_row([
+    "group", "rule", "verdict", "violations", "first_broken_cycle", "broken_cycles", "good_cycles",
+    "excused_cycles", "unless",
+  ])
+
+  for each in groups { each.write_row(edit sheet) }
+  sheet
+}
+
+fn GroupView.write_row(self, edit sheet: csv.Writer) {
+  sheet.write_cell(@group)
+  sheet.write_cell(@rule.name)
+  sheet.write_cell(@verdict.name)
+  sheet.write_cell("{@violations}")
+  sheet.write_cell(if @first_broken_cycle is some(cycle) { "{cycle}" } else { "" })
+  for count in [@broken_cycles, @good_cycles, @excused_cycles] { sheet.write_cell("{count}") }
+  sheet.write_cell(@unless.map(each => "{each.signal}:{each.level.name}+{each.settle}").join(" "))
+  sheet.end_row()
 }

@@ -9,6 +9,7 @@ import server/scenarios {
   count_writes_containing, day, kill, set_disk_fault, start, wait,
 }
 import server/two_worlds
+import ./group_view { GroupView }
 import ./model { Sample }
 import ./violation_view { ViolationView }
 
@@ -411,7 +412,7 @@ test "a trace that stops inside a line fails, and an empty one is clean" {
 
 // ## Reports
 
-const report_forms = ["violations", "violations.csv", "groups"]
+const report_forms = ["violations", "violations.csv", "groups", "groups.csv"]
 
 // The columns are idle, run, halt, gnt0 and gnt1.
 const example = "00000\n00011\n01111\n10011\n10010\n00000\n"
@@ -490,8 +491,8 @@ test "there's no report while a trace is unfinished, or once it has failed" {
   })
 }
 
-fn Bench.download(self, path: Str) -> List<List<Text>> {
-  reply = @engineer.get("{@path}{path}/violations.csv")
+fn Bench.download(self, path: Str, list: Str = "violations") -> List<List<Text>> {
+  reply = @engineer.get("{@path}{path}/{list}.csv")
   expect reply.header("content-type") == "text/csv; charset=utf-8"
   csv.rows(reply.body.strip_prefix("\u{feff}") else panic("no byte-order mark"), ',')
 }
@@ -535,6 +536,21 @@ test "a name can't run as a formula in the spreadsheet, or add a cell" {
   })
 }
 
+test "the summary's spreadsheet guards a group's name, and a condition's signal" {
+  with_server(() => {
+    bench = set_up_bench("ann")
+    (rig, _) = bench.add_rig("rig")
+    (name, signal) = each((`=1,"x"`, "@a"), ("007", "-a"))
+    signal_list = json.encode([signal])
+    group_list = "[\{\"name\":{json.quote(name)},\"rule\":\"mutex\",\"signals\":{signal_list}}]"
+    condition = json.object().put("signal", signal).put("is", "high").finish()
+    path = open_trace(rig, signal_list, group_list, "[{condition}]")
+    _ = check_lines(rig, path, "0")
+    expect bench.download(path, "groups")[1]
+      == ["'{name}", "mutex", "clean", "0", "", "0", "1", "0", "'{signal}:high+0"]
+  })
+}
+
 test "witnesses follow their group's order, and violations that begin together the groups'" {
   with_server(() => {
     bench = set_up_bench("ann")
@@ -563,6 +579,13 @@ test "witnesses follow their group's order, and violations that begin together t
 fn sheet_row(of: ViolationView) -> Text {
   "{of.group}|{of.rule}|{of.first_cycle}|{of.last_cycle}|{of.witness.cycle}|{of.witness.kind}|"
     + of.witness.signals.join(" ")
+}
+
+fn summary_row(of: GroupView) -> Text {
+  first = of.first_broken_cycle.map(cycle => "{cycle}") else ""
+  "{of.group},{of.rule},{of.verdict},{of.violations},{first},"
+    + "{of.broken_cycles},{of.good_cycles},{of.excused_cycles},"
+    + of.unless.map(each => "{each.signal}:{each.level}+{each.settle}").join(" ")
 }
 
 data DrawnChunk { size: u8, is_followed_by_restart: Bool }
@@ -602,6 +625,7 @@ test "the JSON and the spreadsheet match the model, wherever the server restarts
     expect page.json_at("violations") == json.encode(expected)
     summary = bench.engineer.get("{bench.path}{path}/groups")
     expect summary.json_at("groups") == json.encode(sample.summary())
+    expect bench.summary_rows(path) == sample.summary().map(summary_row)
     expect bench.download(path)[1..].map(row => row.join("|")) == expected.map(sheet_row)
   })
 }
@@ -671,6 +695,10 @@ fn Bench.violation_rows(self, path: Str) -> List<Text> {
   @download(path)[1..].map(row => row.join(","))
 }
 
+fn Bench.summary_rows(self, path: Str) -> List<Text> {
+  @download(path, "groups")[1..].map(row => row.join(","))
+}
+
 const two_resets = "0000 0000 1000 1000 1100 1110 0110 1110 1011 1001"
 
 fn Bench.expect_two_resets_report(self, path: Str) {
@@ -679,6 +707,8 @@ fn Bench.expect_two_resets_report(self, path: Str) {
     "state,one_hot,5,5,5,both_high,a b",
     "state,one_hot,8,8,8,both_high,b c",
   ]
+
+  expect @summary_rows(path) == ["state,one_hot,broken,3,3,3,2,5,rst_n:low+1"]
 }
 
 test "cycles in reset, and those that settle after it, are in no run" {
@@ -744,6 +774,14 @@ test "a trace's conditions apply to every group, besides the group's own" {
     _ = check_lines(rig, path, "0011 1111 1011 1011 1010")
     expect bench.violation_rows(path)
       == ["grant,mutex,1,3,1,both_high,a b", "state,one_hot,3,3,3,both_high,a b"]
+
+    expect bench.engineer.get("{bench.path}{path}/groups.csv").body
+      == [
+        "\u{feff}group,rule,verdict,violations,first_broken_cycle,broken_cycles,good_cycles,excused_cycles,unless",
+        "state,one_hot,broken,1,3,1,1,3,rst_n:low+0 sleep:high+1",
+        "grant,mutex,broken,1,1,3,1,1,rst_n:low+0",
+        "",
+      ].join("\r\n")
   })
 }
 

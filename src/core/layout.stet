@@ -4,7 +4,7 @@ import ./excuse { Condition, Level, Settle }
 import ./group { Group, Rule }
 
 const max_signals = 10_000
-const max_groups = 1_000
+pub const max_groups = 1_000
 const max_conditions = 8
 
 pub type Name = Text

@@ -5,6 +5,7 @@ import server/sheets
 import server/store
 import server/verbs { Verbs }
 import ../access
+import ../core/layout { max_groups }
 import ../group_view { GroupView }
 import ../state { database }
 import ../trace { TraceView }
@@ -17,6 +18,7 @@ pub fn add_routes(edit router: http.Router<Text>) {
   router.read("GET /teams/:team/traces/:id/violations", violations)
   router.stream("GET /teams/:team/traces/:id/violations.csv", download)
   router.read("GET /teams/:team/traces/:id/groups", groups)
+  router.read("GET /teams/:team/traces/:id/groups.csv", download_groups)
 }
 
 type PageSize = Int where 1 <= it <= 1_000
@@ -105,5 +107,12 @@ fn groups(
     engineer = access.engineer(state.teams, caller, team)
     page = state.traces.summary_page(engineer, id, paging.from, paging.limit)
     GroupList { groups: page.items, next: page.next }
+  })
+}
+
+fn download_groups(caller: SignedIn<Text>, request: Request, team: Str, id: Str) -> Response {
+  database.read(request, state => {
+    all = state.traces.summary_page(access.engineer(state.teams, caller, team), id, "", max_groups)
+    sheets.download("groups.csv", group_view.sheet_of(all.items))
   })
 }
