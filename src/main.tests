@@ -399,7 +399,7 @@ test "a bad line fails the trace, which then takes no more" {
   })
 }
 
-test "a trace that stops inside a line fails, and an empty one is clean" {
+test "a trace that stops inside a line fails, and an empty one is done" {
   with_server(() => {
     (rig, _) = set_up_bench("ann").add_rig("rig")
     expect outcome(rig, upload(rig, ["10000\n100"])).text_at("problem") == "bad_line"
@@ -709,6 +709,7 @@ fn Bench.expect_two_resets_report(self, path: Str) {
   ]
 
   expect @summary_rows(path) == ["state,one_hot,broken,3,3,3,2,5,rst_n:low+1"]
+  expect @engineer.get(@path + path).int_at("unchecked_groups") == 0
 }
 
 test "cycles in reset, and those that settle after it, are in no run" {
@@ -840,6 +841,56 @@ test "a summary has a null where nothing broke, and every condition's settle" {
     path = check_state(rig, `[{"signal":"rst_n","is":"low"}]`, "0000 1100")
     expect bench.engineer.get("{bench.path}{path}/groups").body
       == `{"groups":[{"group":"state","rule":"one_hot","verdict":"clean","violations":0,"first_broken_cycle":null,"broken_cycles":0,"good_cycles":1,"excused_cycles":1,"unless":[{"signal":"rst_n","is":"low","settle":0}]}],"next":null}`
+  })
+}
+
+test "a group is unchecked until one of its cycles is past the reset" {
+  with_server(() => {
+    bench = set_up_bench("ann")
+    (rig, _) = bench.add_rig("rig")
+    for (lines, row, unchecked) in [
+      ("0000 0000 1100", "state,one_hot,unchecked,0,,0,0,3,rst_n:low+1", 1),
+      ("0000 0000 1100 1100", "state,one_hot,clean,0,,0,1,3,rst_n:low+1", 0),
+    ] {
+      path = check_state(rig, in_reset(1), lines)
+      done = rig.get(path)
+      expect done.int_at("violations") == 0 and done.int_at("unchecked_groups") == unchecked
+      expect bench.summary_rows(path) == [row]
+    }
+
+    empty = upload(rig, [])
+    expect outcome(rig, empty).int_at("unchecked_groups") == 2
+    expect bench.summary_rows(empty)
+      == ["state,one_hot,unchecked,0,,0,0,0,", "grant,mutex,unchecked,0,,0,0,0,"]
+  })
+}
+
+// The trace as each route shows it, if it's the team's newest and was sent `chunk` alone.
+fn Bench.every_view(self, rig: TestClient, path: Str, chunk: Str) -> List<Text> {
+  [
+    rig.get(path).body,
+    put_chunk(rig, path, 0, chunk).body,
+    finish(rig, path, 1).body,
+    @engineer.get(@path + path).body,
+    @engineer.get("{@path}/traces").json_at("traces.0"),
+  ]
+}
+
+test "unchecked_groups is wherever a done trace is shown, and no other status has it" {
+  with_server(() => {
+    bench = set_up_bench("ann")
+    (rig, _) = bench.add_rig("rig")
+    path = open_trace(rig, reset_signals, state_unless(in_reset(1)))
+    uploading = [put_chunk(rig, path, 0, "0000"), bench.engineer.get("{bench.path}/traces")]
+    checking = finish(rig, path, 1)
+    expect checking.text_at("status") == "checking"
+    _ = outcome(rig, path)
+    for view in bench.every_view(rig, path, "0000") { expect view.contains(`"unchecked_groups":1`) }
+
+    failed = rig.get(check_state(rig, in_reset(1), "0000 00x0"))
+    for reply in uploading[..] + [checking, failed] {
+      expect reply.contains("status") and not reply.contains("unchecked_groups")
+    }
   })
 }
 

@@ -22,6 +22,7 @@ pub type Trace {
   pub readonly bytes_checked: Size = 0,
   pub readonly cycles: Size = 0,
   pub readonly violations: Size = 0,
+  pub readonly unchecked_groups: Size = 0,  // It's counted when the trace is done.
   pub readonly outcome: Outcome? = none,
   pub readonly is_deleted: Bool = false,
   is_swept: Bool = false,
@@ -114,7 +115,10 @@ pub fn Trace.record_end(edit self, checked: Slice) {
   require @outcome is none and @bytes_checked == @bytes_received and @is_uploaded
 
   @record_findings(checked)
-  if @outcome is none { @outcome = :done }
+  if @outcome is none {
+    @outcome = :done
+    @unchecked_groups = checked.checker.unchecked_groups()
+  }
 }
 
 fn Trace.record_findings(edit self, checked: Slice) {
@@ -140,7 +144,8 @@ pub fn Trace.require_report(self) {
 pub fn Trace.keeps_ending_of(self, earlier: Trace) -> Bool {
   (@is_deleted or not earlier.is_deleted)
     and (earlier.outcome is none
-      or (@outcome, @cycles, @violations) == (earlier.outcome, earlier.cycles, earlier.violations))
+      or (@outcome, @cycles, @violations, @unchecked_groups)
+        == (earlier.outcome, earlier.cycles, earlier.violations, earlier.unchecked_groups))
 }
 
 // ## Removing
@@ -180,6 +185,7 @@ pub data TraceView is Json {
   chunks: Int,
   cycles: Int,
   violations: Int,
+  unchecked_groups: Int?,
   problem: Problem?,
 }
 
@@ -201,6 +207,7 @@ pub fn Trace.view(self, id: Str) -> TraceView {
     chunks: @chunks,
     cycles: @cycles,
     violations: @violations,
+    unchecked_groups: if status is :done { @unchecked_groups } else { none },
     problem: if @outcome is some(:failed(problem)) { problem } else { none },
   }
 }

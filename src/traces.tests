@@ -295,6 +295,7 @@ test "two traces' reports match the model, however their chunks and turns are mi
     expect all.whole_summary(id, page_size) == sample.summary()
     done = all.for_engineer(fake_engineer("team"), id)
     expect done.cycles == sample.cycles.size and done.violations == expected.size
+    expect done.unchecked_groups == sample.summary().count(each => each.verdict is :unchecked)
   }
 }
 

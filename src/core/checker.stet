@@ -149,6 +149,10 @@ fn Checker.add_cycle(edit self, layout: Layout, row: [u8]) {
   @cycles += 1
 }
 
+pub fn Checker.unchecked_groups(self) -> Size {
+  @tallies.count(tally => tally.verdict(@cycles) is :unchecked)
+}
+
 // ## Handing over
 
 // Whether saving `found` turns the report of `rows_before` into that of `rows`. Each one is in the
