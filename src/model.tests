@@ -64,6 +64,10 @@ pub fn Sample.named_groups(self) -> List<NamedGroup> {
   })
 }
 
+pub fn Sample.without_conditions(self) -> Sample {
+  Sample { ..self, unless: none, groups: @groups.map(each => DrawnGroup { ..each, unless: [] }) }
+}
+
 fn Sample.is_high(self, cycle: Int, name: Str) -> Bool {
   @cycles[cycle].any(signal => signal.name == name)
 }

@@ -53,7 +53,7 @@ pub type Traces {
   checkers: store.Table<TraceKey, Checker, store.OnDisk> = store.Table(),
   // By first cycle and then group, which is a report's order.
   violations: store.Table<(Text, Text, Int, Int), Run, store.OnDisk> = store.Table(),
-  // By group, once the trace is done.
+  // By group, once the trace is done. Older traces have none, so read them with `tallies_of`.
   tallies: store.Table<TraceKey, List<Tally>, store.OnDisk> = store.Table(),
 }
 
@@ -135,6 +135,16 @@ fn Traces.find(self, team: Str, id: Str) -> Trace {
   found
 }
 
+fn Traces.view(self, key: TraceKey, of: Trace) -> TraceView {
+  shown = of.view(key.1)
+
+  // A trace that's older than summaries has a count of 0. It has no conditions, so that's right
+  // unless it has no cycles either.
+  if shown.unchecked_groups != some(0) or shown.cycles > 0 { return shown }
+  layout = @layouts.get(key) else panic("a trace has a layout")
+  TraceView { ..shown, unchecked_groups: layout.groups.size }
+}
+
 // Adds up an amount over the team's traces, for a quota.
 fn Traces.team_total(self, team: Str, amount: fn(Trace) -> Int) -> Int {
   var total = 0
@@ -145,7 +155,7 @@ fn Traces.team_total(self, team: Str, amount: fn(Trace) -> Int) -> Int {
 // ## For rigs
 
 // A rig sees only the traces that it opened.
-pub fn Traces.for_rig(self, rig: Rig, id: Str) -> Trace {
+fn Traces.for_rig(self, rig: Rig, id: Str) -> Trace {
   claim succeeds
     == (@traces.row((rig.team, id)) is some(own) and not own.is_deleted and own.rig_id == rig.id)
   claim if succeeds {
@@ -155,6 +165,10 @@ pub fn Traces.for_rig(self, rig: Rig, id: Str) -> Trace {
   found = @find(rig.team, id)
   if found.rig_id != rig.id { fail error.not_found() }
   found
+}
+
+pub fn Traces.show_to_rig(self, rig: Rig, id: Str) -> TraceView {
+  @view((rig.team, id), @for_rig(rig, id))
 }
 
 pub fn Traces.open(edit self, edit tx: Tx, rig: Rig, name: Str, layout: Layout) -> TraceView {
@@ -216,7 +230,7 @@ pub fn Traces.add_chunk(edit self, rig: Rig, id: Str, number: Size, chunk: Chunk
     @append((rig.team, id), chunk)
   }
 
-  @for_rig(rig, id).view(id)
+  @show_to_rig(rig, id)
 }
 
 fn Traces.append(
@@ -271,16 +285,20 @@ pub fn Traces.finish_upload(edit self, rig: Rig, id: Str, chunks_sent: Size) -> 
   var uploaded = @for_rig(rig, id)
   uploaded.finish_upload(chunks_sent)
   @traces.put((rig.team, id), uploaded)
-  uploaded.view(id)
+  @view((rig.team, id), uploaded)
 }
 
 // ## For engineers
 
-pub fn Traces.for_engineer(self, engineer: Engineer, id: Str) -> Trace {
+fn Traces.for_engineer(self, engineer: Engineer, id: Str) -> Trace {
   claim succeeds == (@traces.row((engineer.team, id)) is some(own) and not own.is_deleted)
   claim if succeeds { @traces.row((engineer.team, id)) == some(result) }
 
   @find(engineer.team, id)
+}
+
+pub fn Traces.show_to_engineer(self, engineer: Engineer, id: Str) -> TraceView {
+  @view((engineer.team, id), @for_engineer(engineer, id))
 }
 
 // A page of the team's traces, newest first.
@@ -291,8 +309,8 @@ pub fn Traces.list(self, engineer: Engineer, cursor: Str, limit: Int) -> store.P
       and item == own.view(item.id)
   }
 
-  @traces.all().under(engineer.team).reversed().page(cursor, limit, ((_, id), row) => {
-    if row.is_deleted { none } else { row.view(id) }
+  @traces.all().under(engineer.team).reversed().page(cursor, limit, (key, row) => {
+    if row.is_deleted { none } else { @view(key, row) }
   })
 }
 
@@ -367,7 +385,7 @@ pub fn Traces.summary_page(
   checked = @for_engineer(engineer, id)
   checked.require_report()
   layout = @layouts.get((engineer.team, id)) else panic("a trace has a layout")
-  tallies = @tallies.get((engineer.team, id)) else panic("a trace that's done has tallies")
+  tallies = @tallies_of((engineer.team, id), layout)
   start = page_start(cursor, id, layout.groups.size)
   end = min(start + limit, layout.groups.size)
   store.Page {
@@ -376,6 +394,16 @@ pub fn Traces.summary_page(
     }),
     next: if end < layout.groups.size { "{id}-{end}" } else { none },
   }
+}
+
+// A trace that was opened before there were summaries wasn't tallied as it was checked. It has no
+// conditions, so its violations say all that there is to count.
+fn Traces.tallies_of(self, key: TraceKey, layout: Layout) -> List<Tally> {
+  if @tallies.get(key) is some(saved) and not saved.is_empty() { return saved }
+
+  var tallies = List.filled(layout.groups.size, Tally {})
+  for row in @violations.all().under(key) { tallies[row.key().3].add_run(row.value()) }
+  tallies
 }
 
 // As with the store's own pages, a cursor that isn't from this list gets the first page.

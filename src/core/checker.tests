@@ -20,6 +20,11 @@ const layout_of_four = Layout {
   ],
 }
 
+// This checker as it's read back, if it was saved before there were excuses and summaries.
+pub fn as_saved_before_summaries(checker: Checker) -> Checker {
+  Checker { ..checker, excused_until: [], tallies: [] }
+}
+
 // Checks the chunks as the server does, putting the violations away after each.
 fn report(chunks: [Str]) -> List<Violation> {
   var checker = Checker(layout_of_four), saved = Map<(Size, Size), Violation>()

@@ -1,4 +1,5 @@
 // Counts what became of one group's cycles.
+import ./runs { Run }
 
 // A good cycle is one that's neither broken nor excused, so those cost nothing to count.
 pub data Tally {
@@ -15,6 +16,13 @@ pub fn Tally.add_broken_cycle(edit self, cycle: Size, begins_run: Bool) {
   if begins_run { @violations += 1 }
   if @first_broken_cycle is none { @first_broken_cycle = cycle }
   @broken_cycles += 1
+}
+
+// Adds a whole run, which comes after those that it has.
+pub fn Tally.add_run(edit self, run: Run) {
+  @violations += 1
+  if @first_broken_cycle is none { @first_broken_cycle = run.first }
+  @broken_cycles += run.last + 1 - run.first
 }
 
 // `cycles` is how many the trace has.

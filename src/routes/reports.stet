@@ -34,9 +34,10 @@ fn list(caller: SignedIn<Text>, request: Request, team: Str, paging: Paging) -> 
   })
 }
 
-fn show(caller: SignedIn<Text>, team: Str, id: Str) -> TraceView {
-  state = database.state()
-  state.traces.for_engineer(access.engineer(state.teams, caller, team), id).view(id)
+fn show(caller: SignedIn<Text>, request: Request, team: Str, id: Str) -> TraceView {
+  database.read(request, state => {
+    state.traces.show_to_engineer(access.engineer(state.teams, caller, team), id)
+  })
 }
 
 fn delete(caller: SignedIn<Text>, request: Request, team: Str, id: Str) -> Response {

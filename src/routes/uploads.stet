@@ -105,7 +105,7 @@ fn finish(caller: SignedIn<Text>, request: Request, id: Str, sent: Finish) -> Re
   })
 }
 
-fn show(caller: SignedIn<Text>, id: Str) -> TraceView {
+fn show(caller: SignedIn<Text>, request: Request, id: Str) -> TraceView {
   rig = access.rig(database.members(), caller)
-  database.state().traces.for_rig(rig, id).view(id)
+  database.read(request, state => state.traces.show_to_rig(rig, id))
 }
