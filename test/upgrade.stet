@@ -9,6 +9,7 @@ import json { Json }
 import settings
 import tasks
 import web
+import ./client { start }
 
 const saved_files = embed "before_summaries/"
 const rig_key = "rig_2a88f9a60f23c56653907fa40718cd14"
@@ -43,11 +44,7 @@ fn expect_outcome(rig: web.Client, id: Str, expected: Trace) {
 fn main() {
   io.make_folders("data")
   for (name, bytes) in saved_files { io.save("data/{name}", bytes) }
-  program = settings.program("PROGRAM") else panic("PROGRAM isn't set")
-  options = exec.Start { output: :pipe, error: :inherit, overrides: exec.any_environment() }
-  :started(server) = exec.start(program, options) else panic("the server didn't start")
-  if Exec.stream(server, :output)?.next() is none { panic("the server didn't start") }
-
+  server = start()
   url = settings.url("URL") else panic("URL isn't set")
   guest = web.Client { site: web.site(url), timeout: 2m }
   token = guest.post_json<Joined>("/login", `{"name":"ann","password":"a long password"}`).token
