@@ -10,8 +10,17 @@ data Joined is Json { token: Text }
 data Named is Json { name: Text }
 pub data Made is Json { id: Text }
 data NewRig is Json { key: Text }
-pub data Group is Json { name: Text, rule: Text, signals: List<Text> }
-pub data NewTrace is Json { name: Text, signals: List<Text>, groups: List<Group> }
+pub data Condition { signal: Text, level: Text, settle: Int }
+pub Condition is Json { level as "is" }
+pub data Group is Json { name: Text, rule: Text, signals: List<Text>, unless: List<Condition> = [] }
+
+pub data NewTrace is Json {
+  name: Text,
+  signals: List<Text>,
+  groups: List<Group>,
+  unless: List<Condition> = [],
+}
+
 data Finish is Json { chunks: Int }
 pub data Trace is Json { status: Text, cycles: Int, violations: Int, problem: Text? }
 
@@ -78,6 +87,14 @@ pub fn Team.expect_outcome(self, id: Str, expected: Trace) {
   }
 
   panic("the check didn't end")
+}
+
+pub fn Team.expect_summary(self, id: Str, rows: [Text]) {
+  request = web.Request { max_body: 100 << 20 }
+  sheet = @engineer.request("/teams/{@id}/traces/{id}/groups.csv", request).body.utf8_lossy()
+  if sheet.lines()[1..].map(row => Text(row)) != rows {
+    panic("the summary begins {sheet.first_bytes(500)}")
+  }
 }
 
 // Sends a request as a rig should, which is again after each 429.

@@ -33,6 +33,7 @@ fn main() {
   request = web.Request { max_body: 100 << 20 }
   sheet = big.engineer.request("/teams/{big.id}/traces/{noisy}/violations.csv", request).body
   if sheet.count(byte => byte == '\n') != 1_000_001 { panic("the spreadsheet isn't whole") }
+  big.expect_summary(noisy, ["g0,one_hot,broken,1000000,1,1000000,1000000,0,"])
 
   // One violation too many.
   over = big.upload(new_trace(3, 1), "010\n000\n".repeat(1_000_001))
