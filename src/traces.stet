@@ -136,6 +136,8 @@ fn Traces.find(self, team: Str, id: Str) -> Trace {
 }
 
 fn Traces.view(self, key: TraceKey, of: Trace) -> TraceView {
+  claim @is_view_of(result, key, of)
+
   shown = of.view(key.1)
 
   // A trace that's older than summaries has a count of 0. It has no conditions, so that's right
@@ -168,6 +170,12 @@ fn Traces.for_rig(self, rig: Rig, id: Str) -> Trace {
 }
 
 pub fn Traces.show_to_rig(self, rig: Rig, id: Str) -> TraceView {
+  claim succeeds
+    == (@traces.row((rig.team, id)) is some(own) and not own.is_deleted and own.rig_id == rig.id)
+  claim if succeeds {
+    @traces.row((rig.team, id)) is some(own) and @is_view_of(result, (rig.team, id), own)
+  }
+
   @view((rig.team, id), @for_rig(rig, id))
 }
 
@@ -298,6 +306,11 @@ fn Traces.for_engineer(self, engineer: Engineer, id: Str) -> Trace {
 }
 
 pub fn Traces.show_to_engineer(self, engineer: Engineer, id: Str) -> TraceView {
+  claim succeeds == (@traces.row((engineer.team, id)) is some(own) and not own.is_deleted)
+  claim if succeeds {
+    @traces.row((engineer.team, id)) is some(own) and @is_view_of(result, (engineer.team, id), own)
+  }
+
   @view((engineer.team, id), @for_engineer(engineer, id))
 }
 
@@ -306,12 +319,14 @@ pub fn Traces.list(self, engineer: Engineer, cursor: Str, limit: Int) -> store.P
   claim every item in result.items {
     @traces.row((engineer.team, item.id)) is some(own)
       and not own.is_deleted
-      and item == own.view(item.id)
+      and @is_view_of(item, (engineer.team, item.id), own)
   }
 
-  @traces.all().under(engineer.team).reversed().page(cursor, limit, (key, row) => {
-    if row.is_deleted { none } else { @view(key, row) }
+  page = @traces.all().under(engineer.team).reversed().page(cursor, limit, (key, row) => {
+    if row.is_deleted { none } else { (key, row) }
   })
+
+  store.Page { items: page.items.map(((key, row)) => @view(key, row)), next: page.next }
 }
 
 pub fn Traces.delete(edit self, engineer: Engineer, id: Str) {

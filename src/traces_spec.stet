@@ -74,6 +74,24 @@ spec fn Traces.has_report_of(self, key: TraceKey, of: Layout, rows: [List<u8>]) 
     }
 }
 
+// Whether `shown` is the record's own view, with what an older record lacks.
+pub spec fn Traces.is_view_of(self, shown: TraceView, key: TraceKey, record: Trace) -> Bool {
+  own = record.view(key.1)
+  shown == TraceView { ..own, unchecked_groups: shown.unchecked_groups }
+    and match shown.unchecked_groups {
+      some(count) => record.outcome is some(:done) and count == @unchecked_in(key, record)
+      none => record.outcome is not some(:done)
+    }
+}
+
+spec fn Traces.unchecked_in(self, key: TraceKey, record: Trace) -> Int {
+  if record.cycles == 0 and record.unchecked_groups == 0 and @layouts.row(key) is some(of) {
+    of.groups.size
+  } else {
+    record.unchecked_groups
+  }
+}
+
 // ## Keeping traces apart
 
 // Whether no piece or violation has outlived its trace, for a new trace to inherit.

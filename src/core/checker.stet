@@ -39,17 +39,55 @@ pub spec fn History.after(self, bytes: [u8]) -> History {
 
 // Whether it has the end of each group's right report, and has already handed over the rest.
 pub spec fn Checker.has_checked(self, layout: Layout, history: History) -> Bool {
-  @cycles == history.lines.rows.size
-    and @unfinished_line == history.lines.unfinished
+  @unfinished_line == history.lines.unfinished
     and history.lines.has_good_rows(layout.signals.size)
-    and @runs.size == layout.groups.size
-    and every at in 0..@runs.size {
-      runs.is_end_of(
-        @runs[at],
-        runs_of(layout.groups[at], history.lines.rows),
-        runs_of(layout.groups[at], history.rows_handed_over),
-      )
-    }
+    and (@tallies.size == layout.groups.size or (@tallies.size == 0 and layout.has_no_conditions()))
+    and @has_checked_groups(layout, history.lines.rows, history.rows_handed_over)
+}
+
+spec fn Checker.has_checked_groups(
+  self,
+  layout: Layout,
+  rows: [List<u8>],
+  rows_handed_over: [List<u8>],
+) -> Bool {
+  @cycles == rows.size and @runs.size == layout.groups.size and every at in 0..@runs.size {
+    @has_checked_group(at, layout.groups[at], rows, rows_handed_over)
+  }
+}
+
+spec fn Checker.has_checked_group(
+  self,
+  at: Int,
+  group: Group,
+  rows: [List<u8>],
+  rows_handed_over: [List<u8>],
+) -> Bool {
+  is_right_for(
+    group,
+    rows,
+    rows_handed_over,
+    @runs.get(at),
+    @excused_until.get(at),
+    @tallies.get(at),
+  )
+}
+
+spec fn is_right_for(
+  group: Group,
+  rows: [List<u8>],
+  rows_handed_over: [List<u8>],
+  kept: List<Run>?,
+  until: Size?,
+  counts: Tally?,
+) -> Bool {
+  opaque
+
+  (kept is some(end)
+      and runs.is_end_of(end, runs_of(group, rows), runs_of(group, rows_handed_over)))
+    and (group.unless.size == 0
+      or (until is some(cycle) and cycle == excuse.until_after(group.unless, rows)))
+    and if counts is some(so_far) { so_far.is_right(group, rows) }
 }
 
 // Whether it has read `so_far` and handed over all that it found, as it has between turns.
@@ -125,32 +163,83 @@ fn Checker.end_line(edit self, layout: Layout) {
 fn Checker.add_cycle(edit self, layout: Layout, row: [u8]) {
   require @runs.size == layout.groups.size
   claim @cycles == old @cycles + 1 and @runs.size == layout.groups.size
-  claim every at in 0..@runs.size {
-    @runs[at] == runs.with_row((old @runs)[at], layout.groups[at], old @cycles, row)
+  claim @tallies.size == old @tallies.size
+  claim every history: History {
+    if (old self).has_checked_groups(layout, history.lines.rows, history.rows_handed_over) {
+      @has_checked_groups(layout, history.lines.rows + [row], history.rows_handed_over)
+    }
   }
 
   for at, group in layout.groups {
-    if not group.unless.is_empty() {
-      @excused_until[at] = excuse.extend(@excused_until[at], group.unless, @cycles, row)
-      if @cycles < @excused_until[at] {
-        @tallies[at].excused_cycles += 1
-        continue
+    invariant @runs.size == layout.groups.size and @tallies.size == old @tallies.size
+    invariant every history: History {
+      if @cycles < runs.max_cycles
+          and (old self).has_checked_groups(layout, history.lines.rows, history.rows_handed_over) {
+        (every i in 0..at {
+          @has_checked_group(
+            i,
+            layout.groups[i],
+            history.lines.rows + [row],
+            history.rows_handed_over,
+          )
+        })
+          and every i in at..layout.groups.size {
+            @has_checked_group(i, layout.groups[i], history.lines.rows, history.rows_handed_over)
+          }
       }
     }
 
-    fault = group.fault_in(row) else continue
-    count_before = @runs[at].size
-    runs.add_fault(edit @runs[at], group, @cycles, fault)
-    begins_run = @runs[at].size > count_before
-    if begins_run { @violations += 1 }
-    if edit @tallies.get(at) is some(tally) { tally.add_broken_cycle(@cycles, begins_run) }
+    @check_group(at, group, row)
   }
 
   @cycles += 1
 }
 
+fn Checker.check_group(edit self, at: Size, group: Group, row: [u8]) {
+  claim @runs.size == old @runs.size and @tallies.size == old @tallies.size
+  claim every other: Int {
+    other == at
+      or (@runs.get(other) == (old @runs).get(other)
+        and @excused_until.get(other) == (old @excused_until).get(other)
+        and @tallies.get(other) == (old @tallies).get(other))
+  }
+
+  claim every history: History {
+    spec rows = history.lines.rows
+    if rows.size == @cycles < runs.max_cycles
+        and (old self).has_checked_group(at, group, rows, history.rows_handed_over) {
+      @has_checked_group(at, group, rows + [row], history.rows_handed_over)
+    }
+  } by {
+    excuse.until_is_enough(group.unless, history.lines.rows + [row], @cycles)
+    tally.one_more_row(group, history.lines.rows, row)
+    runs.row_keeps_end(
+      group,
+      history.lines.rows,
+      row,
+      (old @runs)[at],
+      runs_of(group, history.rows_handed_over),
+    )
+  }
+
+  if not group.unless.is_empty() {
+    @excused_until[at] = excuse.extend(@excused_until[at], group.unless, @cycles, row)
+    if @cycles < @excused_until[at] {
+      @tallies[at].excused_cycles += 1
+      return
+    }
+  }
+
+  fault = group.fault_in(row) else return
+  count_before = @runs[at].size
+  runs.add_fault(edit @runs[at], group, @cycles, fault)
+  begins_run = @runs[at].size > count_before
+  if begins_run { @violations += 1 }
+  if edit @tallies.get(at) is some(counts) { counts.add_broken_cycle(@cycles, begins_run) }
+}
+
 pub fn Checker.unchecked_groups(self) -> Size {
-  @tallies.count(tally => tally.verdict(@cycles) is :unchecked)
+  @tallies.count(each => each.verdict(@cycles) is :unchecked)
 }
 
 // ## Handing over

@@ -37,6 +37,10 @@ pub type NamedGroups = List<NamedGroup>
 // A group's signals are positions in `signals`, which is also the order of a cycle's bits.
 pub data Layout { signals: List<Text>, groups: List<Group> }
 
+pub spec fn Layout.has_no_conditions(self) -> Bool {
+  every each in @groups { each.unless.size == 0 }
+}
+
 // A list whose members name some of the trace's signals. The number is a group's position.
 pub type Listing = group_signals(Int) | group_conditions(Int) | trace_conditions
 

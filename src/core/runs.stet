@@ -1,4 +1,5 @@
 // Joins one group's breaking cycles into maximal runs, each with its minimal witness.
+import ./excuse { is_excused }
 import ./group { Fault, Group, fault_of, has_no_repeats, obeys, shows }
 
 // The cycles from `first` to `last`, inclusive, all break the rule. `fault` is how the cycle
@@ -33,7 +34,8 @@ pub spec fn with_fault(runs: [Run], group: Group, cycle: Size, fault: Fault) -> 
 }
 
 // ## What a right report is
-// `faults` has an item for each cycle of the trace, which is none if that cycle obeys the rule.
+// `faults` has an item for each cycle of the trace, which is none if that cycle obeys the rule, or
+// is excused.
 
 spec fn breaks(faults: [Fault?], cycle: Int) -> Bool {
   0 <= cycle < faults.size and faults[cycle] is not none
@@ -139,8 +141,17 @@ pub proof fn blames_each_cycle_once(group: Group, faults: [Fault?], runs: [Run],
 // A cycle's number is a Size.
 pub const max_cycles = 1 << 56
 
+// Whether the cycle breaks the group's rule, and has no excuse.
+pub spec fn is_broken(group: Group, rows: [List<u8>], cycle: Int) -> Bool {
+  0 <= cycle < rows.size
+    and not is_excused(group.unless, rows, cycle)
+    and not obeys(group, rows[cycle])
+}
+
 pub spec fn faults_of(group: Group, rows: [List<u8>]) -> [Fault?] {
-  rows.map(row => fault_of(group, row))
+  range_list(0, rows.size).map(cycle => {
+    if is_broken(group, rows, cycle) { fault_of(group, rows[cycle]) } else { none }
+  })
 }
 
 // The one right report for a group. The other modules' claims compare what they hold with this.
@@ -149,7 +160,12 @@ pub spec fn runs_of(group: Group, rows: [List<u8>]) -> [Run] {
 
   if rows.size == 0 or rows.size > max_cycles { return [] }
   cycle = rows.size - 1
-  with_row(runs_of(group, rows[..cycle]), group, cycle, rows[cycle])
+  before = runs_of(group, rows[..cycle])
+  if is_excused(group.unless, rows, cycle) {
+    before
+  } else {
+    with_row(before, group, cycle, rows[cycle])
+  }
 }
 
 pub spec fn with_row(runs: [Run], group: Group, cycle: Size, row: [u8]) -> [Run] {
@@ -164,9 +180,14 @@ pub proof fn runs_of_is_report(group: Group, rows: [List<u8>]) {
     cycle = rows.size - 1
     (faults, before) = (faults_of(group, rows[..cycle]), runs_of(group, rows[..cycle]))
     runs_of_is_report(group, rows[..cycle])
-    if fault_of(group, rows[cycle]) is some(fault) {
+    excuse.later_rows_excuse_nothing(group.unless, rows, cycle)
+    prove faults_of(group, rows)[..cycle] == faults
+    if is_broken(group, rows, cycle) and fault_of(group, rows[cycle]) is some(fault) {
+      prove faults_of(group, rows) == faults + [some(fault)]
       stays_right_if_broken(group, faults, before, cycle, fault)
     } else {
+      prove faults_of(group, rows) == faults + [none]
+
       // The prover can do without this, but it's the other half of the argument.
       stays_right_if_obeyed(group, faults, before)
     }
@@ -178,9 +199,16 @@ pub proof fn runs_of_is_report(group: Group, rows: [List<u8>]) {
 pub proof fn run_is_in_waveform(group: Group, rows: [List<u8>], run: Run) {
   require rows.size <= max_cycles, has_no_repeats(group.signals), runs_of(group, rows).has(run)
   claim run.first <= run.witness <= run.last < rows.size
-  claim every cycle in run.first..run.last + 1 { not obeys(group, rows[cycle]) }
-  claim run.first == 0 or obeys(group, rows[run.first - 1])
-  claim run.last + 1 == rows.size or obeys(group, rows[run.last + 1])
+  claim every cycle in run.first..run.last + 1 {
+    not obeys(group, rows[cycle]) and not is_excused(group.unless, rows, cycle)
+  }
+
+  claim run.first == 0
+    or obeys(group, rows[run.first - 1])
+    or is_excused(group.unless, rows, run.first - 1)
+  claim run.last + 1 == rows.size
+    or obeys(group, rows[run.last + 1])
+    or is_excused(group.unless, rows, run.last + 1)
   claim shows(group, rows[run.witness], run.fault)
   claim every cycle in run.first..run.last + 1 {
     every other: Fault {
@@ -193,12 +221,13 @@ pub proof fn run_is_in_waveform(group: Group, rows: [List<u8>], run: Run) {
   runs_of_is_report(group, rows)
 }
 
-// A broken cycle never goes unreported, and a good one is never blamed.
+// A broken cycle never goes unreported, and a good or an excused one is never blamed.
 pub proof fn cycle_is_reported_once(group: Group, rows: [List<u8>], cycle: Size) {
   require cycle < rows.size <= max_cycles
 
   spec runs = runs_of(group, rows)
-  claim obeys(group, rows[cycle]) == not covers(runs, cycle)
+  claim (obeys(group, rows[cycle]) or is_excused(group.unless, rows, cycle))
+    == not covers(runs, cycle)
   claim every j in 0..runs.size {
     every i in 0..j { runs[i].last < runs[j].first }
   }
@@ -217,9 +246,11 @@ pub spec fn is_end_of(kept: [Run], all: [Run], saved: [Run]) -> Bool {
 
 pub proof fn row_keeps_end(group: Group, rows: [List<u8>], row: [u8], kept: [Run], saved: [Run]) {
   require rows.size < max_cycles, is_end_of(kept, runs_of(group, rows), saved)
-
-  about is_end_of(kept, runs_of(group, rows), saved), with_row(kept, group, rows.size, row)
-  claim is_end_of(with_row(kept, group, rows.size, row), runs_of(group, rows + [row]), saved)
+  claim if is_excused(group.unless, rows + [row], rows.size) {
+    is_end_of(kept, runs_of(group, rows + [row]), saved)
+  } else {
+    is_end_of(with_row(kept, group, rows.size, row), runs_of(group, rows + [row]), saved)
+  }
 
   all = runs_of(group, rows)
   if fault_of(group, row) is some(fault) and kept.size > 0 {

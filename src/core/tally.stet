@@ -1,5 +1,7 @@
 // Counts what became of one group's cycles.
-import ./runs { Run }
+import ./excuse { is_excused }
+import ./group { Group, obeys }
+import ./runs { Run, is_broken, max_cycles, runs_of }
 
 // A good cycle is one that's neither broken nor excused, so those cost nothing to count.
 pub data Tally {
@@ -13,8 +15,11 @@ pub type Verdict = broken | clean | unchecked
 
 // Adds a broken cycle, which either begins a run or extends the last one.
 pub fn Tally.add_broken_cycle(edit self, cycle: Size, begins_run: Bool) {
-  if begins_run { @violations += 1 }
-  if @first_broken_cycle is none { @first_broken_cycle = cycle }
+  if begins_run {
+    @violations += 1
+    if @first_broken_cycle is none { @first_broken_cycle = cycle }
+  }
+
   @broken_cycles += 1
 }
 
@@ -30,4 +35,66 @@ pub fn Tally.good_cycles(self, cycles: Size) -> Int { cycles - @broken_cycles - 
 
 pub fn Tally.verdict(self, cycles: Size) -> Verdict {
   if @violations > 0 { :broken } else if @good_cycles(cycles) > 0 { :clean } else { :unchecked }
+}
+
+// ## What a right tally is
+
+pub spec fn Tally.agrees_with(self, found: [Run]) -> Bool {
+  @violations == found.size
+    and @first_broken_cycle == found.first()?.first
+    and @broken_cycles == cycles_in(found)
+}
+
+pub spec fn Tally.is_right(self, group: Group, rows: [List<u8>]) -> Bool {
+  @agrees_with(runs_of(group, rows)) and @excused_cycles == count_excused(group, rows)
+}
+
+pub spec fn cycles_in(found: [Run]) -> Int { found.sum(run => run.last + 1 - run.first) }
+
+pub spec fn count_excused(group: Group, rows: [List<u8>]) -> Int {
+  range_list(0, rows.size).count(cycle => is_excused(group.unless, rows, cycle))
+}
+
+pub spec fn count_broken(group: Group, rows: [List<u8>]) -> Int {
+  range_list(0, rows.size).count(cycle => is_broken(group, rows, cycle))
+}
+
+pub spec fn count_good(group: Group, rows: [List<u8>]) -> Int {
+  range_list(0, rows.size).count(cycle => is_good(group, rows, cycle))
+}
+
+// Whether the cycle was really checked, and obeyed the rule.
+pub spec fn is_good(group: Group, rows: [List<u8>], cycle: Int) -> Bool {
+  0 <= cycle < rows.size and not is_excused(group.unless, rows, cycle) and obeys(group, rows[cycle])
+}
+
+// ## Lemmas
+
+pub proof fn one_more_row(group: Group, rows: [List<u8>], row: [u8]) {
+  spec longer = rows + [row]
+  claim count_excused(group, longer)
+    == count_excused(group, rows) + if is_excused(group.unless, longer, rows.size) { 1 } else { 0 }
+  claim count_broken(group, longer)
+    == count_broken(group, rows) + if is_broken(group, longer, rows.size) { 1 } else { 0 }
+
+  excuse.later_rows_excuse_nothing(group.unless, longer, rows.size)
+  prove longer[..rows.size] == rows
+}
+
+pub proof fn counts_add_up(group: Group, rows: [List<u8>]) {
+  claim count_broken(group, rows) + count_good(group, rows) + count_excused(group, rows)
+    == rows.size
+}
+
+pub proof fn runs_have_the_broken_cycles(group: Group, rows: [List<u8>]) {
+  require rows.size <= max_cycles
+  claim cycles_in(runs_of(group, rows)) == count_broken(group, rows)
+  claim (runs_of(group, rows).size == 0) == (count_broken(group, rows) == 0)
+
+  if rows.last() is some(row) {
+    before = rows[..rows.size - 1]
+    prove before + [row] == rows
+    runs_have_the_broken_cycles(group, before)
+    one_more_row(group, before, row)
+  }
 }
