@@ -39,8 +39,10 @@ pub spec fn Traces.stands_for(self, key: TraceKey, sent: Sent) -> Bool {
       and @has_pieces_of(key, sent.text)
       and (@checkers.row(key) is some(saved) and saved.is_ready_after(sent.layout, so_far))
       and @has_report_of(key, sent.layout, so_far.rows)
-    some(:done) =>
-      has_layout and sent.is_readable() and @has_report_of(key, sent.layout, sent.whole().rows)
+    some(:done) => has_layout
+      and sent.is_readable()
+      and @has_report_of(key, sent.layout, sent.whole().rows)
+      and has_counts_of(record, @tallies.row(key) else [], sent.layout, sent.whole().rows)
     some(:failed(:bad_line)) => not sent.is_readable()
     some(:failed(:too_many_violations)) => true
   }
@@ -72,6 +74,38 @@ spec fn Traces.has_report_of(self, key: TraceKey, of: Layout, rows: [List<u8>]) 
     and every group in 0..of.groups.size {
       every run in runs_of(of.groups[group], rows) { @run_at(key, run.first, group) == some(run) }
     }
+}
+
+// Whether a trace that's done has the right counts. One that's older than summaries has no tallies.
+spec fn has_counts_of(record: Trace, tallies: [Tally], of: Layout, rows: [List<u8>]) -> Bool {
+  record.cycles == rows.size
+    and tally.are_right(tallies, of.groups, rows)
+    and record.unchecked_groups == if tallies.size == 0 { 0 } else { count_unchecked(of, rows) }
+}
+
+spec fn count_unchecked(of: Layout, rows: [List<u8>]) -> Int {
+  of.groups.count(group => tally.is_unchecked(group, rows))
+}
+
+// However old a trace is, a reset that's stuck can't pass unnoticed.
+pub proof fn shown_counts_are_right(
+  all: Traces,
+  key: TraceKey,
+  sent: Sent,
+  record: Trace,
+  shown: TraceView,
+) {
+  require all.stands_for(key, sent), all.traces.row(key) == some(record), record.has_report()
+  require all.is_view_of(shown, key, record)
+  claim shown.cycles == sent.whole().rows.size
+  claim shown.unchecked_groups is some(count)
+    and count == count_unchecked(sent.layout, sent.whole().rows)
+
+  prove every group in sent.layout.groups {
+    if group.unless.size == 0 { tally.count_excused(group, sent.whole().rows) == 0 }
+  } by {
+    tally.no_conditions_excuse_nothing(group, sent.whole().rows)
+  }
 }
 
 // Whether `shown` is the record's own view, with what an older record lacks.
@@ -286,4 +320,102 @@ proof fn saved_rows_are_true(all: Traces, key: TraceKey, sent: Sent, shown: Viol
 
   about all.has_row_for(shown, key, sent.layout), sent.has_violation(shown)
   claim sent.has_violation(shown)
+}
+
+// ## Counting an older trace's violations
+
+// A place in a report, whose order is by first cycle and then by group.
+spec data Place { first: Int, group: Int }
+
+spec fn Place.is_before(self, first: Int, group: Int) -> Bool {
+  @first < first or (@first == first and @group < group)
+}
+
+// Whether `next` is after `last`, and the trace has no violation between them.
+spec fn Traces.comes_next(self, key: TraceKey, last: Place, next: Place) -> Bool {
+  last.is_before(next.first, next.group) and every first: Int {
+    every group: Int {
+      if @run_at(key, first, group) is not none and last.is_before(first, group) {
+        not Place { first, group }.is_before(next.first, next.group)
+      }
+    }
+  }
+}
+
+// Whether each group's tally has just its runs up to `last`.
+spec fn have_counted(tallies: [Tally], of: Layout, rows: [List<u8>], last: Place) -> Bool {
+  tallies.size == of.groups.size and every group in 0..tallies.size {
+    has_counted(tallies[group], runs_of(of.groups[group], rows), group, last)
+  }
+}
+
+spec fn has_counted(so_far: Tally, found: [Run], group: Int, last: Place) -> Bool {
+  so_far.violations <= found.size
+    and so_far.agrees_with(found[..so_far.violations])
+    and every at in 0..found.size {
+      last.is_before(found[at].first, group) == (at >= so_far.violations)
+    }
+}
+
+proof fn counting_goes_on(
+  all: Traces,
+  key: TraceKey,
+  of: Layout,
+  rows: [List<u8>],
+  before: [Tally],
+  after: [Tally],
+  last: Place,
+  next: Place,
+  run: Run,
+) {
+  require all.has_report_of(key, of, rows), have_counted(before, of, rows, last)
+  require all.comes_next(key, last, next), 0 <= next.group < before.size, next.first == run.first
+  require runs_of(of.groups[next.group], rows).has(run)
+  require after.size == before.size, after[next.group].adds_run_to(before[next.group], run)
+  require every group in 0..after.size { group == next.group or after[group] == before[group] }
+  claim have_counted(after, of, rows, next)
+
+  prove every group in 0..after.size {
+    has_counted(after[group], runs_of(of.groups[group], rows), group, next)
+  } by {
+    (found, count) = (runs_of(of.groups[group], rows), before[group].violations)
+    prove has_counted(before[group], found, group, last)
+    prove every at in count..found.size {
+      not Place { first: found[at].first, group }.is_before(next.first, next.group)
+    } by {
+      prove all.run_at(key, found[at].first, group) == some(found[at])
+    }
+
+    if group == next.group {
+      prove count < found.size and found[count] == run
+      prove found[..count + 1] == found[..count] + [run]
+      prove after[group].agrees_with(found[..count + 1])
+    }
+  }
+}
+
+proof fn counting_ends(
+  all: Traces,
+  key: TraceKey,
+  of: Layout,
+  rows: [List<u8>],
+  tallies: [Tally],
+  last: Place,
+) {
+  require all.has_report_of(key, of, rows), have_counted(tallies, of, rows, last)
+  require every first: Int {
+    every group: Int {
+      all.run_at(key, first, group) is none or not last.is_before(first, group)
+    }
+  }
+
+  claim every group in 0..tallies.size {
+    tallies[group].agrees_with(runs_of(of.groups[group], rows))
+  } by {
+    (found, count) = (runs_of(of.groups[group], rows), tallies[group].violations)
+    prove has_counted(tallies[group], found, group, last)
+    if count < found.size {
+      prove all.run_at(key, found[count].first, group) == some(found[count])
+    }
+  }
 }

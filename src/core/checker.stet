@@ -238,6 +238,7 @@ fn Checker.check_group(edit self, at: Size, group: Group, row: [u8]) {
   if edit @tallies.get(at) is some(counts) { counts.add_broken_cycle(@cycles, begins_run) }
 }
 
+// A checker that has no tallies returns 0.
 pub fn Checker.unchecked_groups(self) -> Size {
   @tallies.count(each => each.verdict(@cycles) is :unchecked)
 }
@@ -287,4 +288,28 @@ pub fn Checker.take_violations(edit self) -> List<Violation> {
   }
 
   found
+}
+
+// What a trace's summary can rely on at the end.
+pub proof fn ends_with_right_counts(checker: Checker, layout: Layout, whole: Lines) {
+  require checker.is_ready_after(layout, whole)
+  claim checker.cycles == whole.rows.size
+    and tally.are_right(checker.tallies, layout.groups, whole.rows)
+  claim checker.unchecked_groups()
+    == if checker.tallies.size == 0 {
+      0
+    } else {
+      layout.groups.count(group => tally.is_unchecked(group, whole.rows))
+    }
+
+  prove every at in 0..checker.tallies.size {
+    checker.tallies[at].is_right(layout.groups[at], whole.rows)
+  }
+
+  prove every at in 0..checker.tallies.size {
+    (checker.tallies[at].verdict(checker.cycles) is :unchecked)
+      == tally.is_unchecked(layout.groups[at], whole.rows)
+  } by {
+    tally.what_tally_means(checker.tallies[at], layout.groups[at], whole.rows, checker.cycles)
+  }
 }

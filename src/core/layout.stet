@@ -89,7 +89,7 @@ spec fn points_to(members: [Size], names: [SignalName], signals: [SignalName]) -
 }
 
 // Whether `conditions` say what `named` do, in the same order.
-pub spec fn mean(conditions: [Condition], named: [NamedCondition], signals: [Text]) -> Bool {
+spec fn mean(conditions: [Condition], named: [NamedCondition], signals: [Text]) -> Bool {
   conditions.size == named.size and every at in 0..named.size {
     conditions[at].signal < signals.size
       and signals[conditions[at].signal] == named[at].signal

@@ -266,6 +266,15 @@ pub proof fn firsts_are_distinct(group: Group, rows: [List<u8>], one: Run, other
   if rows.size <= max_cycles { runs_of_is_report(group, rows) }
 }
 
+pub proof fn firsts_rise(group: Group, rows: [List<u8>], i: Int, j: Int) {
+  require 0 <= i < j < runs_of(group, rows).size
+
+  about runs_of(group, rows)[i], runs_of(group, rows)[j]
+  claim runs_of(group, rows)[i].first < runs_of(group, rows)[j].first
+
+  if rows.size <= max_cycles { runs_of_is_report(group, rows) }
+}
+
 pub proof fn firsts_stay(group: Group, rows_before: [List<u8>], rows: [List<u8>]) {
   require rows_before.is_prefix_of(rows), rows.size <= max_cycles
 

@@ -45,6 +45,12 @@ pub spec fn Tally.agrees_with(self, found: [Run]) -> Bool {
     and @broken_cycles == cycles_in(found)
 }
 
+pub spec fn Tally.adds_run_to(self, before: Tally, run: Run) -> Bool {
+  @violations == before.violations + 1
+    and @first_broken_cycle == some(before.first_broken_cycle else run.first)
+    and @broken_cycles == before.broken_cycles + cycles_in([run])
+}
+
 pub spec fn Tally.is_right(self, group: Group, rows: [List<u8>]) -> Bool {
   @agrees_with(runs_of(group, rows)) and @excused_cycles == count_excused(group, rows)
 }
@@ -66,6 +72,18 @@ pub spec fn count_good(group: Group, rows: [List<u8>]) -> Int {
 // Whether the cycle was really checked, and obeyed the rule.
 pub spec fn is_good(group: Group, rows: [List<u8>], cycle: Int) -> Bool {
   0 <= cycle < rows.size and not is_excused(group.unless, rows, cycle) and obeys(group, rows[cycle])
+}
+
+// Whether none of the group's cycles was really checked.
+pub spec fn is_unchecked(group: Group, rows: [List<u8>]) -> Bool {
+  count_excused(group, rows) == rows.size
+}
+
+// Whether `tallies` are right for `groups`. An older trace has none, and no conditions either.
+pub spec fn are_right(tallies: [Tally], groups: [Group], rows: [List<u8>]) -> Bool {
+  (tallies.size == groups.size
+      and every at in 0..groups.size { tallies[at].is_right(groups[at], rows) })
+    or (tallies.size == 0 and every group in groups { group.unless.size == 0 })
 }
 
 // ## Lemmas
@@ -97,4 +115,23 @@ pub proof fn runs_have_the_broken_cycles(group: Group, rows: [List<u8>]) {
     runs_have_the_broken_cycles(group, before)
     one_more_row(group, before, row)
   }
+}
+
+pub proof fn no_conditions_excuse_nothing(group: Group, rows: [List<u8>]) {
+  require group.unless.size == 0
+  claim count_excused(group, rows) == 0
+
+  prove every cycle in 0..rows.size { not is_excused(group.unless, rows, cycle) }
+}
+
+// What a right tally says of the cycles themselves.
+pub proof fn what_tally_means(counts: Tally, group: Group, rows: [List<u8>], cycles: Size) {
+  require counts.is_right(group, rows), cycles == rows.size
+  claim counts.broken_cycles == count_broken(group, rows)
+  claim counts.good_cycles(cycles) == count_good(group, rows)
+  claim (counts.verdict(cycles) is :broken) == (count_broken(group, rows) > 0)
+  claim (counts.verdict(cycles) is :unchecked) == is_unchecked(group, rows)
+
+  counts_add_up(group, rows)
+  runs_have_the_broken_cycles(group, rows)
 }
