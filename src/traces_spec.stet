@@ -101,6 +101,7 @@ pub proof fn shown_counts_are_right(
   claim shown.unchecked_groups is some(count)
     and count == count_unchecked(sent.layout, sent.whole().rows)
 
+  // So an older trace has unchecked groups only if it has no cycles.
   prove every group in sent.layout.groups {
     if group.unless.size == 0 { tally.count_excused(group, sent.whole().rows) == 0 }
   } by {
@@ -289,6 +290,7 @@ proof fn saving_updates_report(
       after.run_at(key, run.first, group) == some(run)
     }
   } by {
+    // No other run can have taken this one's key.
     if after.run_at(key, run.first, group) is some(saved)
         and runs_of(of.groups[group], rows).has(saved)
         and saved.first == run.first {
@@ -375,22 +377,9 @@ proof fn counting_goes_on(
   require every group in 0..after.size { group == next.group or after[group] == before[group] }
   claim have_counted(after, of, rows, next)
 
+  // A group's runs begin in order, so `run` is the first of its group's that's still to count.
   prove every group in 0..after.size {
     has_counted(after[group], runs_of(of.groups[group], rows), group, next)
-  } by {
-    (found, count) = (runs_of(of.groups[group], rows), before[group].violations)
-    prove has_counted(before[group], found, group, last)
-    prove every at in count..found.size {
-      not Place { first: found[at].first, group }.is_before(next.first, next.group)
-    } by {
-      prove all.run_at(key, found[at].first, group) == some(found[at])
-    }
-
-    if group == next.group {
-      prove count < found.size and found[count] == run
-      prove found[..count + 1] == found[..count] + [run]
-      prove after[group].agrees_with(found[..count + 1])
-    }
   }
 }
 
@@ -411,11 +400,5 @@ proof fn counting_ends(
 
   claim every group in 0..tallies.size {
     tallies[group].agrees_with(runs_of(of.groups[group], rows))
-  } by {
-    (found, count) = (runs_of(of.groups[group], rows), tallies[group].violations)
-    prove has_counted(tallies[group], found, group, last)
-    if count < found.size {
-      prove all.run_at(key, found[count].first, group) == some(found[count])
-    }
   }
 }

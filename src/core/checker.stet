@@ -171,7 +171,6 @@ fn Checker.add_cycle(edit self, layout: Layout, row: [u8]) {
   }
 
   for at, group in layout.groups {
-    invariant @runs.size == layout.groups.size and @tallies.size == old @tallies.size
     invariant every history: History {
       if @cycles < runs.max_cycles
           and (old self).has_checked_groups(layout, history.lines.rows, history.rows_handed_over) {
@@ -301,10 +300,6 @@ pub proof fn ends_with_right_counts(checker: Checker, layout: Layout, whole: Lin
     } else {
       layout.groups.count(group => tally.is_unchecked(group, whole.rows))
     }
-
-  prove every at in 0..checker.tallies.size {
-    checker.tallies[at].is_right(layout.groups[at], whole.rows)
-  }
 
   prove every at in 0..checker.tallies.size {
     (checker.tallies[at].verdict(checker.cycles) is :unchecked)

@@ -28,9 +28,7 @@ pub fn extend(until: Size, conditions: [Condition], cycle: Size, row: [u8]) -> S
   claim result == extended(until, conditions, cycle, row)
 
   var latest = until
-  for at, condition in conditions {
-    invariant latest == extended(until, conditions[..at], cycle, row)
-
+  for condition in conditions {
     is_met = row[condition.signal] == if condition.level is :high { '1' } else { '0' }
     if is_met { latest = max(latest, cycle + condition.settle + 1) }
   }

@@ -180,14 +180,13 @@ pub proof fn runs_of_is_report(group: Group, rows: [List<u8>]) {
     cycle = rows.size - 1
     (faults, before) = (faults_of(group, rows[..cycle]), runs_of(group, rows[..cycle]))
     runs_of_is_report(group, rows[..cycle])
+
+    // An excuse never reaches back, so the earlier cycles' faults stand.
     excuse.later_rows_excuse_nothing(group.unless, rows, cycle)
     prove faults_of(group, rows)[..cycle] == faults
     if is_broken(group, rows, cycle) and fault_of(group, rows[cycle]) is some(fault) {
-      prove faults_of(group, rows) == faults + [some(fault)]
       stays_right_if_broken(group, faults, before, cycle, fault)
     } else {
-      prove faults_of(group, rows) == faults + [none]
-
       // The prover can do without this, but it's the other half of the argument.
       stays_right_if_obeyed(group, faults, before)
     }
@@ -262,8 +261,6 @@ pub proof fn row_keeps_end(group: Group, rows: [List<u8>], row: [u8], kept: [Run
 pub proof fn firsts_are_distinct(group: Group, rows: [List<u8>], one: Run, other: Run) {
   require runs_of(group, rows).has(one), runs_of(group, rows).has(other), one.first == other.first
   claim one == other
-
-  if rows.size <= max_cycles { runs_of_is_report(group, rows) }
 }
 
 pub proof fn firsts_rise(group: Group, rows: [List<u8>], i: Int, j: Int) {

@@ -120,8 +120,6 @@ pub proof fn runs_have_the_broken_cycles(group: Group, rows: [List<u8>]) {
 pub proof fn no_conditions_excuse_nothing(group: Group, rows: [List<u8>]) {
   require group.unless.size == 0
   claim count_excused(group, rows) == 0
-
-  prove every cycle in 0..rows.size { not is_excused(group.unless, rows, cycle) }
 }
 
 // What a right tally says of the cycles themselves.
