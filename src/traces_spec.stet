@@ -211,7 +211,14 @@ pub fn turn_keeps_trace_right(
   proved require more.size == 0 or then.traces.row(key)?.is_uploaded == some(false)
   claim result
 
-  if then.next_turn(key) is some(turn) { now.save_turn(key, turn.from, turn.check()) }
+  if then.next_turn(key) is some(turn) {
+    checked = turn.check()
+
+    // What the rig sent meanwhile comes after all that the turn read.
+    prove sent.and_then(more).leads_to(checked, turn.from)
+    now.save_turn(key, turn.from, checked)
+  }
+
   proof_only(now.stands_for(key, sent.and_then(more)))
 }
 
