@@ -1,7 +1,7 @@
 # Notes
 
 ## Open questions about the spec
-There are none.
+- Is a violation "in a window" if it begins before the window, or ends after it? The ticket doesn't say, and none of its cases has one. It's listed if any of its cycles is in the window, or a group that's stuck for the whole of a window would look clean there. So a violation that crosses from one window into the next is listed in both.
 
 ## What must always hold
 1. An excused cycle is never reported. Every other cycle that breaks a group's rule is in exactly one reported run for that group, and no other cycle is in any.
@@ -13,6 +13,8 @@ There are none.
 7. Nobody outside a team can see or change its traces, reports or rigs.
 8. A group's broken, good and excused cycles add up to the trace's cycles, and its summary agrees with its violations.
 9. A group is never called clean unless at least one of its cycles was really checked.
+10. With the same options, the pages of violations and the spreadsheet have the same ones, each once and in the report's order.
+11. A list that isn't narrowed is the whole report, and is no slower for there being options.
 
 ## Other rules
 - A run's witness is the earliest of its cycles that need the fewest signals. So if a one-hot group has none high and later two high, it's the later pair, unless the group has only two signals.
@@ -22,6 +24,10 @@ There are none.
 - A condition excuses each cycle on which its signal is at its level, and the 0 to 1,000,000 `settle` cycles after it. Nothing is assumed about the time before cycle 0.
 - An excused cycle counts as obeying the group's rule, and in the summary only as excused. It keeps its number, and its line can still be bad.
 - A group is `broken` if it has a violation, else `clean` if it has a good cycle, else `unchecked`. A trace has `unchecked_groups` only once it's `done`.
+- `start_cycle` and `end_cycle` narrow the violations to those that have a cycle in that window, which includes both ends, and `group` to the group with exactly that name. Each is shown whole, so its witness may be outside the window. The summary and a trace's counts are never narrowed.
+- A window's end is written in digits, and may be any distance past the trace. One that's empty or isn't digits gets 400 with its `field`, and so does an `end_cycle` before the start. As with a bad `limit`, that's so even if the trace has no report.
+- A `group` that the trace doesn't have, even an empty one, gets 400 `unknown_group`, but only once the trace has a report.
+- `limit` counts only the violations that match. A narrowed page comes within about two seconds, even among a million violations.
 - The summary has the same readers and refusals as the violations. A trace that was stored before there were summaries has one too.
 - A trace has 1 to 10,000 signals and 1 to 1,000 groups, which with their conditions take at most 4 MiB of JSON. Groups may share signals, and may have just one.
 - A signal's name has up to 200 printable ASCII characters and no spaces. Names are case-sensitive, and can't be repeated among a trace's signals, among its groups or within a group.
