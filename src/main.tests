@@ -10,7 +10,7 @@ import server/scenarios {
 }
 import server/two_worlds
 import ./group_view { GroupView }
-import ./model { Sample }
+import ./model { DrawnOptions, Options, Sample }
 import ./violation_view { ViolationView }
 
 with scenarios
@@ -491,8 +491,8 @@ test "there's no report while a trace is unfinished, or once it has failed" {
   })
 }
 
-fn Bench.download(self, path: Str, list: Str = "violations") -> List<List<Text>> {
-  reply = @engineer.get("{@path}{path}/{list}.csv")
+fn Bench.download(self, path: Str, list: Str = "violations", query: Str = "") -> List<List<Text>> {
+  reply = @engineer.get("{@path}{path}/{list}.csv{query}")
   expect reply.header("content-type") == "text/csv; charset=utf-8"
   csv.rows(reply.body.strip_prefix("\u{feff}") else panic("no byte-order mark"), ',')
 }
@@ -588,6 +588,15 @@ fn summary_row(of: GroupView) -> Text {
     + of.unless.map(each => "{each.signal}:{each.level}+{each.settle}").join(" ")
 }
 
+fn open_sample(rig: TestClient, sample: Sample) -> Text {
+  open_trace(
+    rig,
+    json.encode(sample.signals()),
+    json.encode(sample.named_groups()),
+    json.encode(sample.conditions()),
+  )
+}
+
 data DrawnChunk { size: u8, is_followed_by_restart: Bool }
 type DrawnChunks = List<DrawnChunk> where it.size <= 4
 
@@ -598,12 +607,7 @@ test "the JSON and the spreadsheet match the model, wherever the server restarts
   with_server(() => {
     bench = set_up_bench("ann")
     (rig, _) = bench.add_rig("rig")
-    path = open_trace(
-      rig,
-      json.encode(sample.signals()),
-      json.encode(sample.named_groups()),
-      json.encode(sample.conditions()),
-    )
+    path = open_sample(rig, sample)
     text = sample.text()
     var rest = text[..]
     for number, drawn in chunks {
@@ -931,6 +935,168 @@ test "a rig and another team's engineer are refused every form of the report ali
     ] {
       replies = report_forms.map(form => client.get("{team}{path}/{form}"))
       expect replies.all(reply => reply.status() == status and reply.body == replies[0].body)
+    }
+  })
+}
+
+// ## Narrowing the violations
+
+const ten_cycles = "10000 00000 01100 10000 10011 01011 01000 00011 00100 11000"
+
+// The violations in those cycles, which the tests call A to E.
+const lettered_rows = [
+  "state|one_hot|1|2|2|both_high|run halt",
+  "bus grant|mutex|4|5|4|both_high|gnt0 gnt1",
+  "state|one_hot|7|7|7|none_high|idle run halt",
+  "bus grant|mutex|7|7|7|both_high|gnt0 gnt1",
+  "state|one_hot|9|9|9|both_high|idle run",
+]
+
+fn rows_for(letters: Str) -> List<Text> {
+  letters.bytes.map(letter => Text(lettered_rows[letter - 'A']))
+}
+
+fn open_bus_trace(rig: TestClient) -> Text {
+  open_trace(rig, group_list: groups.replace("grant", "bus grant"))
+}
+
+// Returns a bench, and the path of its checked trace of `ten_cycles`.
+fn set_up_ten_cycles() -> (Bench, Text) {
+  bench = set_up_bench("ann")
+  (rig, _) = bench.add_rig("rig")
+  path = open_bus_trace(rig)
+  expect check_lines(rig, path, ten_cycles).text_at("status") == "done"
+  (bench, path)
+}
+
+// Follows `next` to the end, and returns each page's violations as a spreadsheet's rows.
+fn Bench.pages(self, path: Str, options: Str, limit: Int) -> List<List<Text>> {
+  var pages = List<List<Text>>(), cursor = ""
+  loop {
+    reply = @engineer.get("{@path}{path}/violations?{options}&limit={limit}&from={cursor}")
+    page = json.parse(reply.body)
+    pages.push(page.at("violations").decode<List<ViolationView>>().map(sheet_row))
+    if reply.json_at("next") == "null" { return pages }
+    cursor = reply.text_at("next")
+  }
+}
+
+// The pages are full but for the last, and they and the spreadsheet have just `rows`.
+fn Bench.expect_listed(self, path: Str, options: Str, rows: [Text], limit: Int = 2) {
+  pages = @pages(path, options, limit)
+  expect pages.size == max(rows.size.ceil_div(limit), 1)
+  for at, page in pages { expect page == rows[at * limit..].first_items(limit) }
+
+  sheet = @download(path, query: "?{options}").map(row => row.join("|"))
+  expect sheet[0] == "group|rule|first_cycle|last_cycle|witness_cycle|witness_kind|witness_signals"
+  expect sheet[1..] == rows
+}
+
+// The spreadsheet gets the same JSON error as the page, and none of a file.
+fn Bench.refusal(self, path: Str, options: Str) -> Reply {
+  page = @engineer.get("{@path}{path}/violations?{options}")
+  sheet = @engineer.get("{@path}{path}/violations.csv?{options}")
+  expect sheet.status() == page.status() and sheet.body == page.body
+  expect sheet.header("content-type") == page.header("content-type")
+  expect not sheet.contains("attachment")
+  page
+}
+
+test "a window includes both its ends, and may be open or reach past the trace" {
+  with_server(() => {
+    (bench, path) = set_up_ten_cycles()
+    for (options, letters) in [
+      ("start_cycle=4&end_cycle=7", "BCD"),
+      ("start_cycle=7&end_cycle=7", "CD"),
+      ("start_cycle=6&end_cycle=6", ""),
+      ("start_cycle=8", "E"),
+      ("end_cycle=3", "A"),
+      ("start_cycle=0&end_cycle=5000", "ABCDE"),
+      ("end_cycle=0", ""),
+      ("start_cycle=10", ""),
+      ("start_cycle=8&end_cycle=18446744073709551615", "E"),
+      ("start_cycle=99999999999999999999&end_cycle=100000000000000000000", ""),
+    ] {
+      for limit in [1, 2, 100] { bench.expect_listed(path, options, rows_for(letters), limit) }
+    }
+  })
+}
+
+test "a violation that's partly in a window is listed whole" {
+  with_server(() => {
+    (bench, path) = set_up_ten_cycles()
+    bench.expect_listed(path, "start_cycle=2&end_cycle=4", rows_for("AB"))
+    bench.expect_listed(path, "start_cycle=5", rows_for("BCDE"))
+    bench.expect_listed(path, "end_cycle=1", rows_for("A"))
+  })
+}
+
+test "a group that's stuck throughout a window is listed, however long before it broke" {
+  with_server(() => {
+    bench = set_up_bench("ann")
+    (rig, _) = bench.add_rig("rig")
+    path = upload(rig, ["10011\n00011\n".repeat(4_500)])
+    _ = outcome(rig, path)
+    bench.expect_listed(
+      path,
+      "start_cycle=8000&end_cycle=8002",
+      rows: [
+        "grant|mutex|0|8999|0|both_high|gnt0 gnt1",
+        "state|one_hot|8001|8001|8001|none_high|idle run halt",
+      ],
+      limit: 1,
+    )
+  })
+}
+
+test "a mistake in a window is refused, with its field" {
+  with_server(() => {
+    (bench, path) = set_up_ten_cycles()
+    for (options, field) in [
+      ("start_cycle=-1", "start_cycle"),
+      ("end_cycle=-1", "end_cycle"),
+      ("start_cycle=x&end_cycle=3", "start_cycle"),
+      ("end_cycle=1.5", "end_cycle"),
+      ("start_cycle=", "start_cycle"),
+      ("end_cycle=", "end_cycle"),
+      ("start_cycle=7&end_cycle=6", "end_cycle"),
+      ("start_cycle=100000000000000000000&end_cycle=99999999999999999999", "end_cycle"),
+    ] {
+      reply = bench.refusal(path, options)
+      expect reply.status() == 400 and reply.text_at("field") == field
+    }
+  })
+}
+
+test "a trace that has no report gets 409, however its list is narrowed" {
+  with_server(() => {
+    bench = set_up_bench("ann")
+    (rig, _) = bench.add_rig("rig")
+    (unfinished, failed) = (open_bus_trace(rig), open_bus_trace(rig))
+    expect put_chunk(rig, unfinished, 0, ten_cycles.replace(" ", "\n")).status() == 200
+    _ = check_lines(rig, failed, "00000 10000 10x00")
+    for (path, code) in [(unfinished, "not_done"), (failed, "trace_failed")] {
+      reply = bench.refusal(path, "end_cycle=3")
+      expect reply.status() == 409 and reply.text_at("error") == code
+    }
+  })
+}
+
+fn query_for(options: Options) -> Text {
+  var parts = List<Text>()
+  if options.start_cycle is some(start) { parts.push("start_cycle={start}") }
+  if options.end_cycle is some(end) { parts.push("end_cycle={end}") }
+  parts.join("&")
+}
+
+test "narrowed pages and spreadsheets match the model" (sample: Sample, drawn: [DrawnOptions; 4]) {
+  with_server(() => {
+    bench = set_up_bench("ann")
+    (rig, _) = bench.add_rig("rig")
+    path = open_sample(rig, sample)
+    expect check_lines(rig, path, sample.text()).text_at("status") == "done"
+    for options in drawn.map(each => each.options()) {
+      bench.expect_listed(path, query_for(options), sample.narrowed_report(options).map(sheet_row))
     }
   })
 }

@@ -126,6 +126,33 @@ pub fn Sample.report(self) -> List<ViolationView> {
   report
 }
 
+// ## Part of its report
+
+pub type EarlyCycle = Int where 0 <= it <= 12
+
+// The ends of a window, in either order. One that's none is left out.
+pub data DrawnOptions { one_end: EarlyCycle?, other_end: EarlyCycle? }
+
+pub data Options { start_cycle: Int? = none, end_cycle: Int? = none }
+
+pub fn DrawnOptions.options(self) -> Options {
+  if @one_end is some(one) and @other_end is some(other) and other < one {
+    Options { start_cycle: other, end_cycle: one }
+  } else {
+    Options { start_cycle: @one_end, end_cycle: @other_end }
+  }
+}
+
+fn Options.has_cycle(self, cycle: Int) -> Bool {
+  not (@start_cycle is some(start) and cycle < start)
+    and not (@end_cycle is some(end) and cycle > end)
+}
+
+pub fn Sample.narrowed_report(self, options: Options) -> List<ViolationView> {
+  window = List.filled_by(@cycles.size, cycle => cycle).filter(cycle => options.has_cycle(cycle))
+  @report().filter(each => window.any(cycle => each.first_cycle <= cycle <= each.last_cycle))
+}
+
 // ## Its summary
 
 pub fn Sample.summary(self) -> List<GroupView> {

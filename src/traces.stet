@@ -8,6 +8,7 @@ import server/saved_state { Tx }
 import server/store
 import ./access { Engineer, Rig }
 import ./core/checker { Checker, Violation, is_update }
+import ./core/filter { Filter }
 import ./core/layout { Layout }
 import ./core/lines { Lines, lines_of }
 import ./core/runs { Run, runs_of }
@@ -337,11 +338,12 @@ pub fn Traces.delete(edit self, engineer: Engineer, id: Str) {
   @traces.put((engineer.team, id), unwanted)
 }
 
-// Fails unless the whole trace has been checked.
+// A page of the violations that match `filter`. Fails unless the whole trace has been checked.
 pub fn Traces.report_page(
   self,
   engineer: Engineer,
   id: Str,
+  filter: Filter,
   cursor: Str,
   limit: Int,
 ) -> store.Page<ViolationView> {
@@ -356,36 +358,43 @@ pub fn Traces.report_page(
 
   @for_engineer(engineer, id).require_report()
   layout = @layouts.get((engineer.team, id)) else panic("a trace has a layout")
-  @page_of_violations((engineer.team, id), layout, cursor, limit)
+  @page_of_violations((engineer.team, id), layout, filter, cursor, limit)
 }
 
 fn Traces.page_of_violations(
   self,
   key: TraceKey,
   layout: Layout,
+  filter: Filter,
   cursor: Str,
   limit: Int,
 ) -> store.Page<ViolationView> {
   claim every item in result.items { @has_row_for(item, key, layout) }
 
-  rows = @violations.all().under(key)
-  page = rows.page(cursor, limit, (at, run) => page_item(layout, at.3, run))
+  // Runs are kept by their first cycle, and any earlier one may reach into the window. So the walk
+  // can stop at the window's end, but can't begin at its start.
+  rows = @violations.all().under(key).through((key.0, key.1, filter.end_cycle))
+  page = rows.page(cursor, limit, (at, run) => page_item(layout, filter, at.3, run))
   prove every item in page.items {
     any at: (Text, Text, Int, Int) {
       at.0 == key.0
         and at.1 == key.1
         and @violations.row(at) is some(run)
-        and identical(page_item(layout, at.3, run), some(item))
+        and identical(page_item(layout, filter, at.3, run), some(item))
     }
   }
 
   page
 }
 
-// This is never none. A proof can only follow `page` through a function that returns an optional.
-fn page_item(layout: Layout, group: Int, run: Run) -> ViolationView? {
-  claim result is some(shown) and shown.describes(layout, group, run)
+fn page_item(layout: Layout, filter: Filter, group: Int, run: Run) -> ViolationView? {
+  claim if filter.matches(run) {
+    result is some(shown) and shown.describes(layout, group, run)
+  } else {
+    result is none
+  }
 
+  if not filter.matches(run) { return none }
   ViolationView(layout, group, run)
 }
 

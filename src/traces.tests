@@ -2,7 +2,7 @@ import server/saved_state
 import ./access { fake_engineer, fake_rig }
 import ./core/checker { as_saved_before_summaries }
 import ./core/group { Group }
-import ./model { Sample }
+import ./model { DrawnOptions, Sample }
 import ./trace { Outcome }
 
 const key: TraceKey = ("team", "trace")
@@ -258,10 +258,19 @@ fn Upload.finish(edit self, edit all: Traces) {
   all.check_all(("team", @id))
 }
 
-fn Traces.whole_report(self, id: Str, page_size: Int) -> List<ViolationView> {
+fn Traces.whole_report(
+  self,
+  id: Str,
+  page_size: Int,
+  filter: Filter = Filter {},
+) -> List<ViolationView> {
   var report = List<ViolationView>(), cursor = ""
   loop {
-    page = @report_page(fake_engineer("team"), id, cursor, page_size)
+    page = @report_page(fake_engineer("team"), id, filter, cursor, page_size)
+
+    // Only the last page may be short, and only the first may be empty.
+    expect page.items.size == page_size or (page.next is none and page.items.size < page_size)
+    expect page.items.size > 0 or cursor == ""
     report.extend(page.items)
     cursor = page.next else return report
   }
@@ -297,6 +306,27 @@ test "two traces' reports match the model, however their chunks and turns are mi
     done = all.for_engineer(fake_engineer("team"), id)
     expect done.cycles == sample.cycles.size and done.violations == expected.size
     expect done.unchecked_groups == sample.summary().count(each => each.verdict is :unchecked)
+  }
+}
+
+test "a narrowed report matches the model, and has nothing of another trace's" (
+  samples: [Sample; 2],
+  drawn: List<DrawnOptions>,
+  page_size: PageSize,
+) {
+  var all = Traces(), tx = saved_state.fake_tx("", Moment.epoch())
+  var uploads = samples.map(sample => Upload.open(edit all, edit tx, sample))
+  for edit upload in uploads { upload.finish(edit all) }
+
+  for at, sample in samples {
+    for options in drawn.map(each => each.options()) {
+      filter = Filter {
+        start_cycle: options.start_cycle else 0,
+        end_cycle: options.end_cycle else Int.max_value(),
+      }
+
+      expect all.whole_report(uploads[at].id, page_size, filter) == sample.narrowed_report(options)
+    }
   }
 }
 

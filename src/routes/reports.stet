@@ -1,10 +1,13 @@
 // The routes by which engineers see their team's traces and their reports.
+import big { Nat }
+import error
 import json { Json }
 import server/http { Request, Response, SignedIn }
 import server/sheets
 import server/store
 import server/verbs { Verbs }
 import ../access
+import ../core/filter { Filter }
 import ../core/layout { max_groups }
 import ../group_view { GroupView }
 import ../state { database }
@@ -48,6 +51,24 @@ fn delete(caller: SignedIn<Text>, request: Request, team: Str, id: Str) -> Respo
   })
 }
 
+// An option that's empty is a mistake, and isn't taken as left out.
+data FilterQuery { start_cycle: Nat?, end_cycle: Nat? }
+FilterQuery is http.Query { null_is_none = false }
+
+fn FilterQuery.filter(self) -> Filter {
+  if @start_cycle is some(start) and @end_cycle is some(end) and end.compare(start) < 0 {
+    fail error.with_field(error.bad_request("The window ends before it starts."), "end_cycle")
+  }
+
+  Filter {
+    start_cycle: @start_cycle.map(to_cycle) else 0,
+    end_cycle: @end_cycle.map(to_cycle) else Int.max_value(),
+  }
+}
+
+// A number that's too large for an Int is past the end of every trace, and so is the largest Int.
+fn to_cycle(number: Nat) -> Int { number.to_integer().to_int() else Int.max_value() }
+
 data ViolationList { violations: List<ViolationView>, next: Text? }
 ViolationList is Json { writes_null = true }
 
@@ -56,9 +77,10 @@ fn violations(
   request: Request,
   team: Str,
   id: Str,
+  query: FilterQuery,
   paging: Paging,
 ) -> ViolationList {
-  page = read_page(caller, request, team, id, paging.from, paging.limit)
+  page = read_page(caller, request, team, id, query.filter(), paging.from, paging.limit)
   ViolationList { violations: page.items, next: page.next }
 }
 
@@ -67,13 +89,21 @@ const rows_per_batch = 5_000
 // Where witnesses are whole groups, a sheet can be far larger than its trace, so it isn't spooled
 // to the disk. A report never changes, so its batches fit together. If the trace is deleted or the
 // engineer is removed meanwhile, the response breaks off, which the client can tell from its end.
-fn download(caller: SignedIn<Text>, edit out: http.Stream, request: Request, team: Str, id: Str) {
+fn download(
+  caller: SignedIn<Text>,
+  edit out: http.Stream,
+  request: Request,
+  team: Str,
+  id: Str,
+  query: FilterQuery,
+) {
+  filter = query.filter()
   head = http.bytes(200, sheets.content_type, []).as_attachment("violations.csv")
   out.send_with(head, to => {
     var sheet = violation_view.new_sheet(), cursor = ""
     to.add("\u{feff}")  // Excel needs this mark to read UTF-8.
     loop {
-      page = read_page(caller, request, team, id, cursor, rows_per_batch)
+      page = read_page(caller, request, team, id, filter, cursor, rows_per_batch)
       for violation in page.items { violation.write_row(edit sheet) }
       to.add(sheet.take_text())
       cursor = page.next else break
@@ -86,11 +116,12 @@ fn read_page(
   request: Request,
   team: Str,
   id: Str,
+  filter: Filter,
   cursor: Str,
   limit: Int,
 ) -> store.Page<ViolationView> {
   database.read(request, state => {
-    state.traces.report_page(access.engineer(state.teams, caller, team), id, cursor, limit)
+    state.traces.report_page(access.engineer(state.teams, caller, team), id, filter, cursor, limit)
   })
 }
 
