@@ -1068,6 +1068,75 @@ test "a mistake in a window is refused, with its field" {
   })
 }
 
+test "a group's violations are listed alone, and the trace's counts stay whole" {
+  with_server(() => {
+    (bench, path) = set_up_ten_cycles()
+    bench.expect_listed(path, "group=state", rows_for("ACE"), limit: 100)
+    bench.expect_listed(path, "group=bus%20grant&start_cycle=6", rows_for("D"))
+    expect bench.pages(path, "group=state", limit: 2) == [rows_for("AC"), rows_for("E")]
+
+    // E comes after this full page, but doesn't match.
+    expect bench.pages(path, "group=bus%20grant", limit: 2) == [rows_for("BD")]
+
+    expect bench.engineer.get(bench.path + path).int_at("violations") == 5
+    summary = bench.download(path, "groups", "?group=state&end_cycle=3")
+    expect summary[1..].map(row => "{row[0]} {row[3]}") == ["state 3", "bus grant 2"]
+  })
+}
+
+test "a group is found by exactly its name, whatever is in it" {
+  with_server(() => {
+    bench = set_up_bench("ann")
+    (rig, _) = bench.add_rig("rig")
+    names = [
+      "a",
+      "A",
+      " a",
+      "a ",
+      "a+b",
+      "a b",
+      "a&b=c",
+      "a,b",
+      "%61",
+      "null",
+      "a\n\u{0}",
+      "é".repeat(200),
+    ]
+    group_list = names.map(name => {
+      json.object().put("name", name).put("rule", "one_hot").put("signals", ["s"]).finish()
+    })
+
+    path = open_trace(rig, `["s"]`, "[{group_list.join(",")}]")
+    _ = check_lines(rig, path, "0")
+    for name in names {
+      expect bench.pages(path, "group={name.percent_encode()}", limit: 100)
+        == [["{name}|one_hot|0|0|0|none_high|s"]]
+    }
+  })
+}
+
+test "a name that isn't one of the trace's groups is refused" {
+  with_server(() => {
+    (bench, path) = set_up_ten_cycles()
+    for options in ["group=State", "group=", "group=bus", "group=idle&start_cycle=10"] {
+      reply = bench.refusal(path, options)
+      expect reply.status() == 400
+      expect reply.text_at("error") == "unknown_group" and reply.text_at("field") == "group"
+    }
+  })
+}
+
+test "an outsider can't tell which groups a trace has by asking for them" {
+  with_server(() => {
+    ((bench, path), stranger) = (set_up_ten_cycles(), set_up_bench("bo"))
+    for team in [bench.path, stranger.path] {
+      outsider = Bench { engineer: stranger.engineer, path: team }
+      replies = ["", "group=state", "group=nope"].map(options => outsider.refusal(path, options))
+      expect replies.all(reply => reply.status() == 404 and reply.body == replies[0].body)
+    }
+  })
+}
+
 test "a trace that has no report gets 409, however its list is narrowed" {
   with_server(() => {
     bench = set_up_bench("ann")
@@ -1076,8 +1145,10 @@ test "a trace that has no report gets 409, however its list is narrowed" {
     expect put_chunk(rig, unfinished, 0, ten_cycles.replace(" ", "\n")).status() == 200
     _ = check_lines(rig, failed, "00000 10000 10x00")
     for (path, code) in [(unfinished, "not_done"), (failed, "trace_failed")] {
-      reply = bench.refusal(path, "end_cycle=3")
-      expect reply.status() == 409 and reply.text_at("error") == code
+      for options in ["end_cycle=3", "group=nope", "group=", "group=state"] {
+        reply = bench.refusal(path, options)
+        expect reply.status() == 409 and reply.text_at("error") == code
+      }
     }
   })
 }
@@ -1086,6 +1157,7 @@ fn query_for(options: Options) -> Text {
   var parts = List<Text>()
   if options.start_cycle is some(start) { parts.push("start_cycle={start}") }
   if options.end_cycle is some(end) { parts.push("end_cycle={end}") }
+  if options.group is some(name) { parts.push("group={name}") }
   parts.join("&")
 }
 
@@ -1095,7 +1167,7 @@ test "narrowed pages and spreadsheets match the model" (sample: Sample, drawn: [
     (rig, _) = bench.add_rig("rig")
     path = open_sample(rig, sample)
     expect check_lines(rig, path, sample.text()).text_at("status") == "done"
-    for options in drawn.map(each => each.options()) {
+    for options in drawn.map(each => each.options(sample)) {
       bench.expect_listed(path, query_for(options), sample.narrowed_report(options).map(sheet_row))
     }
   })

@@ -130,16 +130,17 @@ pub fn Sample.report(self) -> List<ViolationView> {
 
 pub type EarlyCycle = Int where 0 <= it <= 12
 
-// The ends of a window, in either order. One that's none is left out.
-pub data DrawnOptions { one_end: EarlyCycle?, other_end: EarlyCycle? }
+// The ends of a window, in either order, and one of the groups. Any that's none is left out.
+pub data DrawnOptions { one_end: EarlyCycle?, other_end: EarlyCycle?, group: u8? }
 
-pub data Options { start_cycle: Int? = none, end_cycle: Int? = none }
+pub data Options { start_cycle: Int?, end_cycle: Int?, group: Text? }
 
-pub fn DrawnOptions.options(self) -> Options {
+pub fn DrawnOptions.options(self, of: Sample) -> Options {
+  group = @group.map(at => Text(of.named_groups()[Int(at) % of.groups.size].name))
   if @one_end is some(one) and @other_end is some(other) and other < one {
-    Options { start_cycle: other, end_cycle: one }
+    Options { start_cycle: other, end_cycle: one, group }
   } else {
-    Options { start_cycle: @one_end, end_cycle: @other_end }
+    Options { start_cycle: @one_end, end_cycle: @other_end, group }
   }
 }
 
@@ -150,7 +151,8 @@ fn Options.has_cycle(self, cycle: Int) -> Bool {
 
 pub fn Sample.narrowed_report(self, options: Options) -> List<ViolationView> {
   window = List.filled_by(@cycles.size, cycle => cycle).filter(cycle => options.has_cycle(cycle))
-  @report().filter(each => window.any(cycle => each.first_cycle <= cycle <= each.last_cycle))
+  of_group = @report().filter(each => options.group is none or options.group == each.group)
+  of_group.filter(each => window.any(cycle => each.first_cycle <= cycle <= each.last_cycle))
 }
 
 // ## Its summary

@@ -338,7 +338,8 @@ pub fn Traces.delete(edit self, engineer: Engineer, id: Str) {
   @traces.put((engineer.team, id), unwanted)
 }
 
-// A page of the violations that match `filter`. Fails unless the whole trace has been checked.
+// A page of the violations that match `filter`. Fails unless the whole trace has been checked, and
+// has any group that `filter` names.
 pub fn Traces.report_page(
   self,
   engineer: Engineer,
@@ -347,7 +348,11 @@ pub fn Traces.report_page(
   cursor: Str,
   limit: Int,
 ) -> store.Page<ViolationView> {
-  claim succeeds == (@traces.row((engineer.team, id)) is some(own) and own.has_report())
+  spec has_report = @traces.row((engineer.team, id)) is some(own) and own.has_report()
+  claim succeeds
+    == (has_report
+      and @layouts.row((engineer.team, id)) is some(of)
+      and not filter.has_unknown_group(of))
 
   // Each item is one of the runs of all that the rig sent.
   claim every sent: Sent {
@@ -358,6 +363,11 @@ pub fn Traces.report_page(
 
   @for_engineer(engineer, id).require_report()
   layout = @layouts.get((engineer.team, id)) else panic("a trace has a layout")
+  if filter.has_unknown_group(layout) {
+    unknown = error.bad_request("The trace has no such group.", code: "unknown_group")
+    fail error.with_field(unknown, "group")
+  }
+
   @page_of_violations((engineer.team, id), layout, filter, cursor, limit)
 }
 
@@ -388,17 +398,18 @@ fn Traces.page_of_violations(
 }
 
 fn page_item(layout: Layout, filter: Filter, group: Int, run: Run) -> ViolationView? {
-  claim if filter.matches(run) {
+  claim if filter.matches(layout.groups[group].name, run) {
     result is some(shown) and shown.describes(layout, group, run)
   } else {
     result is none
   }
 
-  if not filter.matches(run) { return none }
+  if not filter.matches(layout.groups[group].name, run) { return none }
   ViolationView(layout, group, run)
 }
 
-// A page of the report's summary, in the groups' order. Fails as `report_page` does.
+// A page of the report's summary, in the groups' order. Fails unless the whole trace has been
+// checked.
 pub fn Traces.summary_page(
   self,
   engineer: Engineer,

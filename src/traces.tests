@@ -319,10 +319,11 @@ test "a narrowed report matches the model, and has nothing of another trace's" (
   for edit upload in uploads { upload.finish(edit all) }
 
   for at, sample in samples {
-    for options in drawn.map(each => each.options()) {
+    for options in drawn.map(each => each.options(sample)) {
       filter = Filter {
         start_cycle: options.start_cycle else 0,
         end_cycle: options.end_cycle else Int.max_value(),
+        group: options.group,
       }
 
       expect all.whole_report(uploads[at].id, page_size, filter) == sample.narrowed_report(options)

@@ -52,7 +52,7 @@ fn delete(caller: SignedIn<Text>, request: Request, team: Str, id: Str) -> Respo
 }
 
 // An option that's empty is a mistake, and isn't taken as left out.
-data FilterQuery { start_cycle: Nat?, end_cycle: Nat? }
+data FilterQuery { start_cycle: Nat?, end_cycle: Nat?, group: Text? }
 FilterQuery is http.Query { null_is_none = false }
 
 fn FilterQuery.filter(self) -> Filter {
@@ -63,6 +63,7 @@ fn FilterQuery.filter(self) -> Filter {
   Filter {
     start_cycle: @start_cycle.map(to_cycle) else 0,
     end_cycle: @end_cycle.map(to_cycle) else Int.max_value(),
+    group: @group,
   }
 }
 
