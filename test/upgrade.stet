@@ -25,9 +25,12 @@ data TraceList is Json { traces: List<Trace> }
 fn done(unchecked_groups: Int) -> Trace { Trace { status: "done", unchecked_groups } }
 
 fn expect_sheet(engineer: web.Client, id: Str, list: Str, expected: [Str]) {
-  body = engineer.request("/teams/{team}/traces/{id}/{list}.csv", web.Request {}).body
-  text = body.utf8_lossy()
-  if text.lines()[1..] != expected { panic("the {list} of {id} are {text}") }
+  expect_rows(engineer, "/teams/{team}/traces/{id}/{list}.csv", expected)
+}
+
+fn expect_rows(engineer: web.Client, url: Url, expected: [Str]) {
+  text = engineer.request(url, web.Request {}).body.utf8_lossy()
+  if text.lines()[1..] != expected { panic("a spreadsheet is {text}") }
 }
 
 fn expect_outcome(rig: web.Client, id: Str, expected: Trace) {
@@ -67,6 +70,8 @@ fn main() {
       "state,one_hot,4,4,4,none_high,idle run halt",
     ])
 
+    narrowed: Url = "/teams/{team}/traces/{id}/violations.csv?start_cycle=3&group=grant"
+    expect_rows(engineer, narrowed, ["grant,mutex,1,3,1,both_high,gnt0 gnt1"])
     expect_sheet(engineer, id, "groups", [
       "state,one_hot,broken,2,1,3,2,0,",
       "grant,mutex,broken,1,1,3,2,0,",

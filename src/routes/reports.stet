@@ -18,8 +18,14 @@ pub fn add_routes(edit router: http.Router<Text>) {
   router.read("GET /teams/:team/traces", list)
   router.read("GET /teams/:team/traces/:id", show)
   router.write("DELETE /teams/:team/traces/:id", delete)
-  router.read("GET /teams/:team/traces/:id/violations", violations)
-  router.stream("GET /teams/:team/traces/:id/violations.csv", download)
+
+  // A narrowed list may pass over a million violations between two that match, which takes longer
+  // than the usual limit. That's done in `database.read`, so other requests go on meanwhile.
+  router.with(http.Options { cpu: 10s }, lists => {
+    lists.read("GET /teams/:team/traces/:id/violations", violations)
+    lists.stream("GET /teams/:team/traces/:id/violations.csv", download)
+  })
+
   router.read("GET /teams/:team/traces/:id/groups", groups)
   router.read("GET /teams/:team/traces/:id/groups.csv", download_groups)
 }
