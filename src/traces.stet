@@ -354,10 +354,15 @@ pub fn Traces.report_page(
       and @layouts.row((engineer.team, id)) is some(of)
       and not filter.has_unknown_group(of))
 
-  // Each item is one of the runs of all that the rig sent.
+  // Whatever group is named, a trace that has no report says just that.
+  claim if @traces.row((engineer.team, id)) is some(own) and not own.is_deleted and not has_report {
+    fails error.Error { status: 409, .. }
+  }
+
+  // Each item is one of the runs of all that the rig sent, and was asked for.
   claim every sent: Sent {
     if succeeds and @stands_for((engineer.team, id), sent) {
-      every item in result.items { sent.has_violation(item) }
+      every item in result.items { sent.has_violation(item) and item.is_wanted_by(filter) }
     }
   }
 
@@ -379,7 +384,9 @@ fn Traces.page_of_violations(
   cursor: Str,
   limit: Int,
 ) -> store.Page<ViolationView> {
-  claim every item in result.items { @has_row_for(item, key, layout) }
+  claim every item in result.items {
+    @has_row_for(item, key, layout) and item.is_wanted_by(filter)
+  }
 
   // Runs are kept by their first cycle, and any earlier one may reach into the window. So the walk
   // can stop at the window's end, but can't begin at its start.
@@ -390,7 +397,8 @@ fn Traces.page_of_violations(
       at.0 == key.0
         and at.1 == key.1
         and @violations.row(at) is some(run)
-        and identical(page_item(layout, filter, at.3, run), some(item))
+        and item.describes(layout, at.3, run)
+        and item.is_wanted_by(filter)
     }
   }
 
@@ -398,10 +406,8 @@ fn Traces.page_of_violations(
 }
 
 fn page_item(layout: Layout, filter: Filter, group: Int, run: Run) -> ViolationView? {
-  claim if filter.matches(layout.groups[group].name, run) {
-    result is some(shown) and shown.describes(layout, group, run)
-  } else {
-    result is none
+  claim if result is some(shown) {
+    shown.describes(layout, group, run) and shown.is_wanted_by(filter)
   }
 
   if not filter.matches(layout.groups[group].name, run) { return none }

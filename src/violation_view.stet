@@ -1,6 +1,7 @@
 // A violation as an engineer is shown it, with names in place of positions.
 import csv
 import json { Json }
+import ./core/filter { Filter }
 import ./core/group { Rule }
 import ./core/layout { Layout }
 import ./core/runs { Run }
@@ -29,6 +30,11 @@ pub spec fn ViolationView.describes(self, layout: Layout, group_at: Int, run: Ru
       :both_high(a, b) =>
         @witness.kind is :both_high and are_names(@witness.signals, [a, b], layout)
     }
+}
+
+// Whether the filter asks for this. It says nothing of a run that ends before it begins.
+pub spec fn ViolationView.is_wanted_by(self, filter: Filter) -> Bool {
+  if @first_cycle <= @last_cycle { filter.asks_for(@group, @first_cycle, @last_cycle) }
 }
 
 spec fn are_names(names: [Text], signals: [Size], layout: Layout) -> Bool {
