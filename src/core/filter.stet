@@ -50,8 +50,6 @@ pub proof fn hides_no_broken_cycle(filter: Filter, of: Group, rows: [List<u8>], 
   claim any run in runs_of(of, rows) {
     run.first <= cycle <= run.last and filter.matches(of.name, run)
   }
-
-  runs.cycle_is_reported_once(of, rows, cycle)
 }
 
 // An engineer is never sent to look for a violation that the window doesn't show.
