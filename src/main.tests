@@ -1,6 +1,7 @@
 // These tests run the real server on a simulated network, disk and clock.
 import csv
 import json
+import sim { FaultKind }
 import tasks
 import server/access_test { Customer }
 import server/request_search
@@ -641,7 +642,12 @@ test "whatever fails, a rig that retries gets the same report" {
     (rig, _) = bench.add_rig("rig")
     path = open_trace(rig)
     send = [example[..8], example[8..]]
-    acknowledged = simulate(() => {
+
+    // The longer a scene is, the fewer faults it gets. With a full disk among them, it ends by
+    // repeating its writes and reads without room, so that kind is tried apart from the rest.
+    (only, except): (List<FaultKind>, List<FaultKind>) =
+      each((FaultKind.all, [:disk_full]), ([:disk_full], []))
+    acknowledged = simulate(only, except, () => {
       replies = [put_chunk(rig, path, 0, send[0]), put_chunk(rig, path, 1, send[1])]
       _ = finish(rig, path, 2)
       wait(1s)
