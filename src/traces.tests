@@ -217,6 +217,52 @@ test "whatever becomes of its traces, a team stores no more bytes than its limit
   }
 }
 
+// ## A short trace beside long ones
+// A line stands for 1 MiB here, and a round for the second after which a rig tries again.
+
+const scaled_quota = 1_024 * "1\n".size
+
+type ChunkLines = Int where 1 <= it <= 16
+
+// Returns whether the chunk was taken.
+fn Traces.offer(edit self, at: TraceKey, lines: ChunkLines) -> Bool {
+  @append(at, Chunk("1\n".repeat(lines)), scaled_quota) catch error.Error { status: 429, .. } {
+    return false
+  }
+
+  true
+}
+
+// Checks a line of each trace. Each long upload then takes all the room that it can get, in chunks
+// of its own size, before any other rig has a chance. They never end.
+fn Traces.run_round(edit self, long_uploads: [ChunkLines]) {
+  for at in @waiting_in("team") {
+    if @next_turn(at) is some(turn) and turn.input is :bytes(bytes) {
+      @save_turn(at, turn.from, Turn { ..turn, input: :bytes(bytes[..2]) }.check())
+    }
+  }
+
+  for number, lines in long_uploads {
+    long: TraceKey = ("team", "long {number}")
+    if not @traces.has(long) { @add_empty(long) }
+    while @offer(long, lines) {}
+  }
+}
+
+test "a short trace is taken at once, however much its team's long ones send" {
+  (long_count, short_chunks) = each((1, 1), (3, 2))
+  long_uploads = List.filled<ChunkLines>(long_count, 1)
+  var all = Traces()
+  all.add_empty(key)
+  for _ in 0..short_chunks {
+    all.run_round(long_uploads)
+    expect all.offer(key, 16)
+  }
+
+  for _ in 0..16 * short_chunks { all.run_round(long_uploads) }
+  expect all.traces.get(key)?.cycles == 16 * short_chunks
+}
+
 // ## Against the model
 
 type ByteCount = Int where 0 <= it <= 20
