@@ -263,6 +263,44 @@ test "a short trace is taken at once, however much its team's long ones send" {
   expect all.traces.get(key)?.cycles == 16 * short_chunks
 }
 
+// Sends a trace beside uploads that never end, and expects it to be checked within `rounds`.
+fn Traces.expect_checked(edit self, chunks: [ChunkLines], long_uploads: [ChunkLines], rounds: Int) {
+  @add_empty(key)
+  var sent = 0
+  for _ in 0..rounds {
+    while chunks.get(sent) is some(lines) and @offer(key, lines) { sent += 1 }
+    @run_round(long_uploads)
+    expect @team_total("team", row => row.bytes_waiting()) <= scaled_quota
+  }
+
+  expect @traces.get(key)?.cycles == chunks.sum()
+}
+
+type LongUploads = List<ChunkLines> where it.size <= 10
+type HeadStart = Int where 0 <= it <= 20
+type ShortTrace = List<ChunkLines> where 1 <= it.size <= 4
+
+test "beside up to 10 endless uploads, a short trace takes no longer than it would alone" (
+  long_uploads: LongUploads,
+  head_start: HeadStart,
+  chunks: ShortTrace,
+) {
+  var all = Traces()
+  for _ in 0..head_start { all.run_round(long_uploads) }
+  all.expect_checked(chunks, long_uploads, rounds: chunks.sum())
+}
+
+test "a short trace gets through so many endless uploads that a chunk of each fills the quota" {
+  set_time_limit(2m)
+  (count, lines) = each((70, 16), (140, 8))
+  long_uploads = List.filled<ChunkLines>(count, lines)
+  var all = Traces()
+  all.run_round(long_uploads)
+
+  // It may have to wait until each of them has sent as much as it will.
+  all.expect_checked([16, 16], long_uploads, rounds: 150)
+}
+
 // ## Against the model
 
 type ByteCount = Int where 0 <= it <= 20
