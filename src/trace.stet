@@ -167,6 +167,32 @@ pub fn Trace.bytes_waiting(self) -> Int {
   if @is_swept { 0 } else { @bytes_received - @bytes_checked }
 }
 
+// Whether this trace may take `size` bytes of the `room` that's left in its team's `quota`. It has
+// to leave some for shorter traces, or a long upload would take each bit as it came free.
+pub fn Trace.may_take(self, size: Size, room: Int, quota: Size) -> Bool {
+  // The team stays within its quota, and a trace's first chunk may use all of that.
+  claim if result { size <= room }
+  claim if @bytes_received == 0 { result == (size <= room) }
+
+  // No chunk is refused if it would leave half of the quota free.
+  claim if 2 * (room - size) >= quota { result }
+
+  // A trace that has much waiting loses nothing by a pause, since its check goes on.
+  for_backlog = min(16 * @bytes_waiting(), quota / 2)
+
+  // Many long uploads can fill the quota though each has little waiting.
+  for_length = min(@bytes_received, quota / 16)
+  room - size >= max(for_backlog, for_length)
+}
+
+// A long upload never takes the room that a short one needs. Here `short` will have sent up to
+// 64 MiB with its next chunk, and no more than `long` already has, and its check has caught up.
+pub proof fn leaves_room_for_short(long: Trace, taken: Size, short: Trace, next: Size, room: Int) {
+  require short.bytes_received + next <= min(long.bytes_received, 64 << 20)
+  require short.bytes_checked == short.bytes_received
+  claim if long.may_take(taken, room, 1 << 30) { short.may_take(next, room - taken, 1 << 30) }
+}
+
 // Violations stop counting at once, since a trace that finds no room for its own fails for good.
 pub fn Trace.violations_kept(self) -> Int {
   if @is_discarded() { 0 } else { @violations }

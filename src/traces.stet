@@ -256,11 +256,12 @@ fn Traces.append(
   }
 
   (team, id) = key
-  if @team_total(team, row => row.bytes_waiting()) + chunk.bytes.size > team_quota {
+  var uploading = @find(team, id)
+  room = team_quota - @team_total(team, row => row.bytes_waiting())
+  if not uploading.may_take(chunk.bytes.size, room, team_quota) {
     fail error.new(429, "The team's checks are behind. Send it again later.", code: "backlog_full")
   }
 
-  var uploading = @find(team, id)
   @chunk_hashes.insert((team, id, uploading.chunks), chunk.hash)
   @save_pieces(key, uploading.bytes_received, chunk.bytes)
   uploading.add_chunk(chunk.bytes.size)

@@ -64,15 +64,31 @@ pub fn new_trace(signal_count: Size, group_count: Size) -> NewTrace {
   NewTrace { name: "t", signals, groups }
 }
 
+// Returns the trace's id.
+pub fn Team.open(self, new: NewTrace) -> Text {
+  @rig.post_json<Made>("/traces", json.encode(new)).id
+}
+
+// Sends a chunk once. Returns false if it gets 429.
+pub fn Team.offer(self, id: Str, number: Int, chunk: Str) -> Bool {
+  request = web.Request { method: "PUT", body: :bytes("text/plain", chunk) }
+  status = @rig.send("/traces/{id}/chunks/{number}", request).status()
+  if status is not some(200 | 429) and not tasks.is_canceled() {
+    panic("a chunk got {status else 0}")
+  }
+
+  status == some(200)
+}
+
+pub fn Team.finish(self, id: Str, chunks: Int) {
+  _ = @rig.post_json<Trace>("/traces/{id}/finish", json.encode(Finish { chunks }))
+}
+
 // Uploads a trace as one chunk, and returns its id.
 pub fn Team.upload(self, new: NewTrace, chunk: Str) -> Text {
-  id = @rig.post_json<Made>("/traces", json.encode(new)).id
-  _ = @rig.request("/traces/{id}/chunks/0", web.Request {
-    method: "PUT",
-    body: :bytes("text/plain", chunk),
-  })
-
-  _ = @rig.post_json<Trace>("/traces/{id}/finish", json.encode(Finish { chunks: 1 }))
+  id = @open(new)
+  if not @offer(id, 0, chunk) { panic("the chunk got 429") }
+  @finish(id, 1)
   id
 }
 
