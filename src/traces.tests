@@ -106,6 +106,35 @@ test "a team's quota of violations counts only its own traces that have a report
   expect all.team_total("team", row => row.violations_kept()) == 1
 }
 
+// Checks a new trace of the team whose quota of violations is 500, and returns how it ended.
+fn Traces.ending_of(edit self, id: Str, chunk: Str) -> Text {
+  @add_uploaded(("team", id), chunk)
+  @check_all(("team", id), team_quota: 500)
+  shown = @show_to_engineer(fake_engineer("team"), id)
+  shown.problem?.name else shown.status.name
+}
+
+test "a trace that finds no room in its team fails as team_full, and deleting one makes room" {
+  ten = "0\n1\n".repeat(10)
+  var all = Traces()
+  for number in 0..50 {
+    abandoned: TraceKey = ("team", "{number}")
+    all.add_empty(abandoned)
+    all.append(abandoned, Chunk(ten))
+    all.check_all(abandoned, team_quota: 500)
+  }
+
+  expect all.ending_of("first", "0\n") == "team_full"
+  expect all.whole_report("first", 100) fails e and e.client_code() == "trace_failed"
+  expect all.ending_of("clean", "1\n") == "done"
+
+  all.mark_deleted(("team", "0"))
+  expect all.ending_of("second", "0\n") == "done" and all.whole_report("second", 100).size == 1
+  expect all.ending_of("ten more", ten) == "team_full"
+  all.sweep_all()
+  expect all.show_to_engineer(fake_engineer("team"), "first").problem?.name == "team_full"
+}
+
 test "a chunk of several pieces is checked whole, though a piece ends inside a line" {
   var all = Traces()
   all.add_uploaded(key, "0\r\n".repeat(400_000))
