@@ -217,6 +217,9 @@ pub data TraceView is Json {
 
 pub fn Trace.view(self, id: Str) -> TraceView {
   claim if result.status is :done { @is_uploaded and @bytes_checked == @bytes_received }
+  claim every problem: Problem {
+    (result.problem == some(problem)) == (@outcome == some(:failed(problem)))
+  }
 
   status: Status = match @outcome {
     none => if @is_uploaded { :checking } else { :uploading }

@@ -625,6 +625,13 @@ pub fn Traces.save_turn(edit self, key: TraceKey, from: Size, checked: Slice) {
     if (old self).stands_for(key, sent) and sent.leads_to(checked, from) { @stands_for(key, sent) }
   }
 
+  // A check that ends here is blamed on the design exactly when the trace has too many of its own.
+  claim if (old @traces).row(key) is some(earlier) and @traces.row(key) is some(later) {
+    if earlier.outcome is none and later.outcome is some(outcome) {
+      (outcome is :failed(:too_many_violations)) == (later.violations > 1_000_000)
+    }
+  }
+
   var current = @traces.get(key) else return
   if current.bytes_checked != from or not current.needs_checking() { return }
 

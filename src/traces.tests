@@ -106,10 +106,10 @@ test "a team's quota of violations counts only its own traces that have a report
   expect all.team_total("team", row => row.violations_kept()) == 1
 }
 
-// Checks a new trace of the team whose quota of violations is 500, and returns how it ended.
-fn Traces.ending_of(edit self, id: Str, chunk: Str) -> Text {
+// Checks a new trace, and returns its problem, or else its status.
+fn Traces.ending_of(edit self, id: Str, chunk: Str, team_quota: Int = 500) -> Text {
   @add_uploaded(("team", id), chunk)
-  @check_all(("team", id), team_quota: 500)
+  @check_all(("team", id), team_quota)
   shown = @show_to_engineer(fake_engineer("team"), id)
   shown.problem?.name else shown.status.name
 }
@@ -133,6 +133,25 @@ test "a trace that finds no room in its team fails as team_full, and deleting on
   expect all.ending_of("ten more", ten) == "team_full"
   all.sweep_all()
   expect all.show_to_engineer(fake_engineer("team"), "first").problem?.name == "team_full"
+}
+
+type FewViolations = Int where 0 <= it <= 4
+data DrawnTrace { violations: FewViolations, ends_badly: Bool, is_then_deleted: Bool }
+
+test "a failed trace's problem is true of it" (drawn: List<DrawnTrace>, quota: FewViolations) {
+  var all = Traces(), kept = 0
+  for number, trace in drawn {
+    chunk = "0\n1\n".repeat(trace.violations) + if trace.ends_badly { "x" } else { "" }
+    fits = kept + trace.violations <= quota
+    ending = all.ending_of("{number}", chunk, quota)
+    expect ending
+      == if not fits { "team_full" } else if trace.ends_badly { "bad_line" } else { "done" }
+    if trace.is_then_deleted {
+      all.mark_deleted(("team", "{number}"))
+    } else if ending == "done" {
+      kept += trace.violations
+    }
+  }
 }
 
 test "a chunk of several pieces is checked whole, though a piece ends inside a line" {

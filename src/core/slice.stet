@@ -13,7 +13,14 @@ pub type Problem = bad_line | too_many_violations
 
 pub type Input = bytes(List<u8>) | end_of_trace
 
-pub data Slice { checker: Checker, bytes_read: Size, found: List<Violation>, problem: Problem? }
+pub type Slice {
+  pub readonly checker: Checker,
+  pub readonly bytes_read: Size,
+  pub readonly found: List<Violation>,
+  pub readonly problem: Problem?,
+}
+  // Only a trace's own violations can be too many.
+  claim (@problem is some(:too_many_violations)) == (@checker.violations > 1_000_000)
 
 // Whether this takes a check from `before` to `after`: its checker is right for `after`, and saving
 // what it found brings the report up to date.
