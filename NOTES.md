@@ -16,6 +16,7 @@
 10. With the same options, the pages of violations and the spreadsheet have the same ones, each once and in the report's order.
 11. A list that isn't narrowed is the whole report, and is no slower for there being options.
 12. A rig that tries again after each 429 gets a short trace checked without waiting for a long upload to end, whether that's its own team's or another's.
+13. A failed trace's problem is true of it.
 
 ## Other rules
 - A run's witness is the earliest of its cycles that need the fewest signals. So if a one-hot group has none high and later two high, it's the later pair, unless the group has only two signals.
@@ -37,7 +38,9 @@
 - A chunk has up to 16 MiB, and a trace up to 100,000 chunks. A chunk gets 409 if it's out of order, differs from the one that had its number, or comes after the upload has finished or the check has failed.
 - A chunk gets 429 `busy` if it has waited 20 seconds behind its team's other chunks.
 - A team opens 4 MiB of layouts at a time, and a request that has waited 20 seconds behind them gets 429.
-- A trace may have 1,000,000 violations, which fit in a spreadsheet, and a team's traces 50,000,000 together. Only reported ones count. A trace that would pass either fails, so near a team's quota, which one fails depends on which is checked first.
+- A trace may have 1,000,000 violations, which fit in a spreadsheet, and a team's traces 50,000,000 together. Excused cycles make none. Unfinished traces count toward a team's violations, and failed or deleted ones don't.
+- A check stops at the first line that passes either limit, so near a team's quota, which trace fails depends on which is checked first. If one line passes both, the problem is `too_many_violations`.
+- A trace that failed before there was `team_full` keeps its problem, even if that's `too_many_violations` with 1,000,000 or fewer.
 - A team keeps up to 10,000 traces, until its engineers delete them. If a deleted one is still being removed, a rig that needs its place gets 429. An unfinished one never expires.
 - A trace's bytes are dropped once they're checked, so it can't be downloaded or checked again. They leave the disk within a day.
 - A team's own traces share its turns, so a short one doesn't wait for a long one to end.

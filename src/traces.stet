@@ -20,7 +20,6 @@ import ./trace { Trace, TraceKey, TraceView }
 import ./violation_view { ViolationView }
 
 const max_traces_per_team = 10_000
-const max_violations_per_trace = 1_000_000
 const max_violations_per_team = 50_000_000
 const max_waiting_bytes_per_team = 1 << 30
 
@@ -563,15 +562,16 @@ fn Traces.first_waiting_team(self, after: Text?) -> Text? {
   @traces.all_by(it => it.waiting).after(after).limit(1).keys().first()?.0
 }
 
-// What one turn starts from. `from` is how many of the trace's bytes have been checked.
-pub data Turn { from: Size, input: Input, layout: Layout, checker: Checker, max_violations: Int }
+// What one turn starts from. `from` is how many of the trace's bytes have been checked, and `room`
+// is how many violations its team has room for in it.
+pub data Turn { from: Size, input: Input, layout: Layout, checker: Checker, room: Int }
 
 pub fn Turn.check(self) -> Slice {
   claim every sent: Sent {
     if @is_part_of(sent) { sent.leads_to(result, @from) }
   }
 
-  slice.check_slice(@layout, @checker, @input, @max_violations)
+  slice.check_slice(@layout, @checker, @input, @room)
 }
 
 // Returns none if there's nothing to check.
@@ -585,13 +585,13 @@ pub fn Traces.next_turn(self, key: TraceKey, team_quota: Int = max_violations_pe
   if not current.needs_checking() { return none }
 
   // A team has one turn at a time, so nothing else can take this room meanwhile.
-  room = team_quota - @team_total(key.0, row => row.violations_kept())
+  unused = team_quota - @team_total(key.0, row => row.violations_kept())
   Turn {
     from: current.bytes_checked,
     input: @next_input(key, current),
     layout: @layouts.get(key) else panic("a trace has a layout"),
     checker: @checkers.get(key) else panic("a trace has a checker until its check ends"),
-    max_violations: min(max_violations_per_trace, current.violations + room),
+    room: current.violations + unused,
   }
 }
 

@@ -92,7 +92,7 @@ test "a team's quota of violations counts only its own traces that have a report
   var all = Traces()
   for (team, id, chunk, expected) in [
     ("team", "two", "0\n1\n0\n", Outcome.done),
-    ("team", "two more", "0\n1\n0\n", :failed(:too_many_violations)),
+    ("team", "two more", "0\n1\n0\n", :failed(:team_full)),
     ("team", "one more", "0\n", :done),
     ("team", "clean", "1\n", :done),
     ("other team", "two", "0\n1\n0\n", :done),

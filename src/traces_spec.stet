@@ -26,7 +26,7 @@ pub spec fn Sent.has_violation(self, shown: ViolationView) -> Bool {
 // ## What the tables hold
 
 // Whether the tables are right for a trace that was sent `sent`. Nothing is said of one that has
-// been deleted, or has failed for having too many violations.
+// been deleted, or has failed at a limit on violations.
 pub spec fn Traces.stands_for(self, key: TraceKey, sent: Sent) -> Bool {
   record = @traces.row(key) else return true
   if record.is_deleted { return true }
@@ -44,7 +44,7 @@ pub spec fn Traces.stands_for(self, key: TraceKey, sent: Sent) -> Bool {
       and @has_report_of(key, sent.layout, sent.whole().rows)
       and has_counts_of(record, @tallies.row(key) else [], sent.layout, sent.whole().rows)
     some(:failed(:bad_line)) => not sent.is_readable()
-    some(:failed(:too_many_violations)) => true
+    some(:failed(:too_many_violations | :team_full)) => true
   }
 }
 

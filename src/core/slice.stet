@@ -8,8 +8,10 @@ import ./lines { Lines }
 const max_steps = 4_000_000
 const max_new_violations = 2_000
 
+const max_violations_per_trace = 1_000_000
+
 // Why a trace gets no report.
-pub type Problem = bad_line | too_many_violations
+pub type Problem = bad_line | too_many_violations | team_full
 
 pub type Input = bytes(List<u8>) | end_of_trace
 
@@ -37,25 +39,20 @@ pub spec fn Slice.is_right(self, layout: Layout, before: Lines, input: Input) ->
     (none, :end_of_trace) => @leads(layout, before, before.at_end())
     (some(:bad_line), :bytes(bytes)) => before.after(bytes).is_spoiled(width)
     (some(:bad_line), :end_of_trace) => not before.at_end().has_good_rows(width)
-    (some(:too_many_violations), _) => true
+    (some(:too_many_violations | :team_full), _) => true
   }
 }
 
-// `max_violations` is for the whole trace. It's tested after each line, so that where a trace
-// fails doesn't depend on its chunks either.
-pub fn check_slice(
-  layout: Layout,
-  take checker: Checker,
-  input: Input,
-  max_violations: Int,
-) -> Slice {
+// `room` is how many violations the team has room for in the whole of this trace. The limits are
+// tested after each line, so that where a trace fails doesn't depend on its chunks either.
+pub fn check_slice(layout: Layout, take checker: Checker, input: Input, room: Int) -> Slice {
   claim every before: Lines {
     if (old checker).is_ready_after(layout, before) { result.is_right(layout, before, input) }
   }
 
-  claim (result.problem == some(:too_many_violations))
-    == (result.checker.violations > max_violations)
+  claim (result.problem is some(:team_full)) == (room < result.checker.violations <= 1_000_000)
 
+  max_violations = min(room, max_violations_per_trace)
   var bytes_read: Size = 0, problem: Problem? = none
   {
     match input {
@@ -66,7 +63,13 @@ pub fn check_slice(
     problem = :bad_line
   }
 
-  if checker.violations > max_violations { problem = :too_many_violations }
+  // One line may pass both limits, and then making room in the team wouldn't help.
+  if checker.violations > max_violations_per_trace {
+    problem = :too_many_violations
+  } else if checker.violations > room {
+    problem = :team_full
+  }
+
   found = checker.take_violations()
   Slice { checker, bytes_read, found, problem }
 }

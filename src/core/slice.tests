@@ -7,8 +7,8 @@ fn pairs(count: Size) -> Layout {
   Layout { signals: ["a", "b"], groups: List.filled(count, pair) }
 }
 
-fn first_slice(of: Layout, text: Str, max_violations: Int = 1_000_000) -> Slice {
-  check_slice(of, Checker(of), :bytes(copy text.bytes), max_violations)
+fn first_slice(of: Layout, text: Str, room: Int = 1_000_000) -> Slice {
+  check_slice(of, Checker(of), :bytes(copy text.bytes), room)
 }
 
 test "a slice ends once it has 2,000 violations to save" {
@@ -32,7 +32,7 @@ test "a group's conditions count toward a slice's steps" {
 test "only violations that aren't excused count toward the limit" {
   var excused = pairs(1)
   excused.groups[0].unless = [Condition { signal: 0, level: :high, settle: 0 }]
-  expect first_slice(excused, "11\n00\n11\n", max_violations: 0).problem is none
+  expect first_slice(excused, "11\n00\n11\n", room: 0).problem is none
 }
 
 test "a bad line stops the check at that line" {
@@ -40,16 +40,32 @@ test "a bad line stops the check at that line" {
   expect checked.problem == :bad_line and checked.checker.cycles == 2
 }
 
-test "a trace may have as many violations as its limit, and no more" {
-  expect first_slice(pairs(1), "11\n00\n11\n", max_violations: 2).problem is none
-  over = first_slice(pairs(1), "11\n00\n11\n00\nxx\n", max_violations: 1)
-  expect over.problem == :too_many_violations and over.checker.cycles == 3
+test "a trace may have as many violations as its team has room for, and no more" {
+  expect first_slice(pairs(1), "11\n00\n11\n", room: 2).problem is none
+  over = first_slice(pairs(1), "11\n00\n11\n00\nxx\n", room: 1)
+  expect over.problem == :team_full and over.checker.cycles == 3
+}
+
+test "a trace has too many violations only past 1,000,000, whatever room its team has" {
+  of = pairs(1_000)
+  more: Input = :bytes(copy "11\n00\n".bytes)  // This has 1,000 violations.
+  var nearly = Checker(of)
+  for _ in 0..999 {
+    nearly = check_slice(of, nearly, more, room: 1_000_000).checker
+  }
+
+  expect check_slice(of, copy nearly, more, room: 999_999).problem == :team_full
+  full = check_slice(of, nearly, more, room: 1_000_000)
+  expect full.problem is none and full.checker.violations == 1_000_000
+  for room in [1_000_000, 1_000_500, 50_000_000] {
+    expect check_slice(of, copy full.checker, more, room).problem == :too_many_violations
+  }
 }
 
 test "the end of the trace checks a last line that has no line break" {
   last = first_slice(pairs(1), "00\n11").checker
   expect check_slice(pairs(1), last, :end_of_trace, 1).found.size == 1
-  expect check_slice(pairs(1), last, :end_of_trace, 0).problem == :too_many_violations
+  expect check_slice(pairs(1), last, :end_of_trace, 0).problem == :team_full
   expect check_slice(pairs(1), first_slice(pairs(1), "1").checker, :end_of_trace, 1).problem
     == :bad_line
 }
