@@ -1,4 +1,5 @@
 // These tests run the real server on a simulated network, disk and clock.
+import codec
 import csv
 import json
 import sim { FaultKind }
@@ -301,6 +302,33 @@ test "chunks come in order, and a retry has to be the same chunk" {
 
     expect put_chunk(rig, path, 0, "01000\n").text_at("error") == "chunk_differs"
     expect rig.get(path).text_at("status") == "uploading"
+  })
+}
+
+const abc = `["a","b","c"]`
+
+// The lines 100 and 010.
+const gzipped_hex = "1f8b0800000000000203333430e0323034e002003f9efd2008000000"
+
+test "an encoded chunk is refused, and its trace goes on" {
+  with_server(() => {
+    (rig, _) = set_up_bench("ann").add_rig("rig")
+    path = open_trace(rig, abc, state_unless(""))
+    gzipped = codec.from_hex(gzipped_hex) else panic("it's hex")
+    for encoding in ["gzip", "br", "identity, gzip"] {
+      encoder = rig.with_header("content-encoding", encoding)
+      reply = encoder.call_with_bytes("PUT", "{path}/chunks/0", gzipped)
+      expect reply.status() == 415 and reply.text_at("error") == "unsupported_encoding"
+    }
+
+    wait(1s)
+    expect rig.get(path).text_at("status") == "uploading" and rig.get(path).int_at("chunks") == 0
+    plain = rig.with_header("content-encoding", each("", "Identity"))
+    expect put_chunk(plain, path, 0, "100\n010\n").status() == 200
+    expect finish(rig, path, 1).status() == 202
+    done = outcome(rig, path)
+    expect done.text_at("status") == "done"
+    expect done.int_at("cycles") == 2 and done.int_at("violations") == 0
   })
 }
 
