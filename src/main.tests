@@ -332,6 +332,37 @@ test "an encoded chunk is refused, and its trace goes on" {
   })
 }
 
+table Coding | spelling: Str   | is_identity: Bool {
+  identity   | "identity"      | true
+  shouted    | "IDENTITY"      | true
+  mixed      | "iDentity"      | true
+  gzip       | "gzip"          | false
+  zstd       | "ZSTD"          | false
+  longer     | "identity2"     | false
+  two_words  | "identity gzip" | false
+}
+
+type Codings = List<Coding> where it.size <= 3
+
+test "a chunk is taken exactly if it names no encoding but identity, and else changes nothing" (
+  codings: Codings,
+  has_spaces: Bool,
+) {
+  with_server(() => {
+    (rig, _) = set_up_bench("ann").add_rig("rig")
+    path = open_trace(rig)
+    before = rig.get(path).body
+    header = codings.map(each => each.spelling).join(if has_spaces { " ,\t" } else { "," })
+    reply = put_chunk(rig.with_header("content-encoding", header), path, 0, example)
+    if codings.all(each => each.is_identity) {
+      expect reply.status() == 200
+    } else {
+      expect reply.status() == 415 and reply.text_at("error") == "unsupported_encoding"
+      expect rig.get(path).body == before
+    }
+  })
+}
+
 test "an upload finishes only with the right count, and then takes no more chunks" {
   with_server(() => {
     (rig, _) = set_up_bench("ann").add_rig("rig")
