@@ -17,6 +17,7 @@
 11. A list that isn't narrowed is the whole report, and is no slower for there being options.
 12. A rig that tries again after each 429 gets a short trace checked without waiting for a long upload to end, whether that's its own team's or another's.
 13. A failed trace's problem is true of it.
+14. A refused request changes nothing.
 
 ## Other rules
 - A run's witness is the earliest of its cycles that need the fewest signals. So if a one-hot group has none high and later two high, it's the later pair, unless the group has only two signals.
@@ -36,6 +37,7 @@
 - The name of a group, a trace or a rig has up to 200 characters, and a team's has up to 100.
 - A blank line is a bad line. The last line may end with a CR that has no LF. A trace with no cycles is done, with no violations, and all its groups are unchecked.
 - A chunk has up to 16 MiB, and a trace up to 100,000 chunks. A chunk gets 409 if it's out of order, differs from the one that had its number, or comes after the upload has finished or the check has failed.
+- An encoding's letter case doesn't matter, and an empty `Content-Encoding` names none. A rig's encoded chunk gets 415 before its trace or its number is looked at.
 - A chunk gets 429 `busy` if it has waited 20 seconds behind its team's other chunks.
 - A team opens 4 MiB of layouts at a time, and a request that has waited 20 seconds behind them gets 429.
 - A trace may have 1,000,000 violations, which fit in a spreadsheet, and a team's traces 50,000,000 together. Excused cycles make none. Unfinished traces count toward a team's violations, and failed or deleted ones don't.

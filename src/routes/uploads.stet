@@ -87,14 +87,27 @@ fn put_chunk(
   number: Size,
   body: http.Body,
 ) -> Response {
-  // Every other change waits while a chunk is saved, so a team saves only one at a time.
   team = access.rig(database.members(), caller).team
+  refuse_if_encoded(request)
+
+  // Every other change waits while a chunk is saved, so a team saves only one at a time.
   slots.run_when_free("chunks of {team}", () => 1, max_wait, () => {
     chunk = Chunk(body.bytes)
     database.write(request, caller, (state, tx) => {
       http.json_of(200, state.traces.add_chunk(access.rig(tx.members, caller), id, number, chunk))
     })
   }) else fail error.new(429, "The team is sending too many chunks at once.", code: "busy")
+}
+
+// An encoded chunk would be read as it came, and would fail its trace as a bad line.
+fn refuse_if_encoded(request: Request) {
+  encodings = request.header_bytes("content-encoding") else return
+  for listed in encodings.split(',') {
+    name = listed.trim()
+    if not name.is_empty() and not name.equals_no_case_ascii("identity") {
+      fail error.new(415, "Send the chunk with no Content-Encoding.", code: "unsupported_encoding")
+    }
+  }
 }
 
 data Finish is Json { chunks: Size }
