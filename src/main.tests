@@ -1191,6 +1191,40 @@ test "a name that isn't one of the trace's groups is refused" {
   })
 }
 
+test "a misspelled option is refused, even before there's a report" {
+  with_server(() => {
+    bench = set_up_bench("ann")
+    (rig, _) = bench.add_rig("rig")
+    (unfinished, done) =
+      (open_trace(rig, abc, state_unless("")), open_trace(rig, abc, state_unless("")))
+    _ = check_lines(rig, done, "100 000 100 110 100")
+    for path in [done, unfinished] {
+      for (options, field) in [
+        ("start=3", "start"),
+        ("Group=state", "Group"),
+        ("start_cycle=3&stop_cycle=4", "stop_cycle"),
+      ] {
+        reply = bench.refusal(path, options)
+        expect reply.status() == 400
+        expect reply.text_at("error") == "unknown_option" and reply.text_at("field") == field
+      }
+    }
+
+    last: List<Text> = ["state|one_hot|3|3|3|both_high|a b"]
+    expect bench.pages(done, "start_cycle=3", limit: 5) == [last]
+    for paging in ["limit=5", "limit=0&from=x"] {
+      sheet = bench.download(done, query: "?start_cycle=3&{paging}")
+      expect sheet[1..].map(row => row.join("|")) == last
+    }
+
+    for other in ["", "/groups", "/groups.csv"] {
+      url = "{bench.path}{done}{other}"
+      reply = bench.engineer.get("{url}?start=3")
+      expect reply.status() == 200 and reply.body == bench.engineer.get(url).body
+    }
+  })
+}
+
 test "an outsider can't tell which groups a trace has by asking for them" {
   with_server(() => {
     ((bench, path), stranger) = (set_up_ten_cycles(), set_up_bench("bo"))
