@@ -1225,6 +1225,60 @@ test "a misspelled option is refused, even before there's a report" {
   })
 }
 
+table KnownOption | value: Str {
+  start_cycle     | "2"
+  end_cycle       | "7"
+  group           | "state"
+  limit           | "5"
+  from            | ""
+}
+
+type ShortText = Text where it.size <= 40
+
+type OptionName =
+  | known(KnownOption)
+  | shouted(KnownOption)
+  | joined(KnownOption, ShortText)
+  | other(ShortText)
+
+type OptionNames = List<OptionName> where it.size <= 4
+
+fn OptionName.spelling(self) -> Text {
+  match self {
+    :known(option) => option.name
+    :shouted(option) => option.name.upper_ascii()
+    :joined(option, rest) => "{option.name}{rest}"
+    :other(name) => name
+  }
+}
+
+test "a list of violations is given only if every option in its query is known" (
+  drawn: OptionNames,
+) {
+  with_server(() => {
+    (bench, path) = set_up_ten_cycles()
+    names = Set.of(drawn.map(each => each.spelling())).keys()
+    unknown = names.filter(name => KnownOption.from_name(name) is none)
+    options = names
+      .map(name => {
+        "{name.percent_encode()}={KnownOption.from_name(name)?.value else "3"}"
+      })
+      .join("&")
+
+    if unknown.is_empty() {
+      for form in ["violations", "violations.csv"] {
+        expect bench.engineer.get("{bench.path}{path}/{form}?{options}").status() == 200
+      }
+    } else {
+      reply = bench.refusal(path, options)
+      expect reply.status() == 400 and reply.text_at("error") == "unknown_option"
+
+      // An option with no name, as in ?=3, has no field to name.
+      expect unknown.has(json.parse(reply.body).at("field").opt_text() else "")
+    }
+  })
+}
+
 test "an outsider can't tell which groups a trace has by asking for them" {
   with_server(() => {
     ((bench, path), stranger) = (set_up_ten_cycles(), set_up_bench("bo"))
