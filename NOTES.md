@@ -29,6 +29,7 @@
 - A group is `broken` if it has a violation, else `clean` if it has a good cycle, else `unchecked`. A trace has `unchecked_groups` only once it's `done`.
 - `start_cycle` and `end_cycle` narrow the violations to those that have a cycle in that window, which includes both ends, and `group` to the group with exactly that name. Each is shown whole, so its witness may be outside the window. The summary and a trace's counts are never narrowed.
 - A window's end is written in digits, and may be any distance past the trace. One that's empty or isn't digits gets 400 with its `field`, and so does an `end_cycle` before the start. As with a bad `limit`, that's so even if the trace has no report.
+- An unknown option of the violations is refused even if the trace has no report, and names are case-sensitive. One with no name, as in `?=3`, gets no `field`. Beside a value that can't be read, either may be the one that's reported. Other routes ignore unknown options.
 - A `group` that the trace doesn't have, even an empty one, gets 400 `unknown_group`, but only once the trace has a report.
 - `limit` counts only the violations that match. A narrowed page comes within about two seconds, even among a million violations.
 - The summary has the same readers and refusals as the violations. A trace that was stored before there were summaries has one too.

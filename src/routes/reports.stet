@@ -2,6 +2,7 @@
 import big { Nat }
 import error
 import json { Json }
+import url
 import server/http { Request, Response, SignedIn }
 import server/sheets
 import server/store
@@ -76,6 +77,19 @@ fn FilterQuery.filter(self) -> Filter {
 // A number that's too large for an Int is past the end of every trace, and so is the largest Int.
 fn to_cycle(number: Nat) -> Int { number.to_integer().to_int() else Int.max_value() }
 
+const list_options = ["start_cycle", "end_cycle", "group", "limit", "from"]
+
+// A query's record skips the names that it doesn't have, so a misspelled option would give the
+// whole list.
+fn refuse_unknown_options(request: Request) {
+  query = request.target().cut('?').1 else return
+  if url.parse_query(query).first_where(option => not list_options.has(option.name))
+      is some(unknown) {
+    refusal = error.bad_request("There's no such option.", code: "unknown_option")
+    fail error.with_field(refusal, unknown.name)
+  }
+}
+
 data ViolationList { violations: List<ViolationView>, next: Text? }
 ViolationList is Json { writes_null = true }
 
@@ -87,6 +101,7 @@ fn violations(
   query: FilterQuery,
   paging: Paging,
 ) -> ViolationList {
+  refuse_unknown_options(request)
   page = read_page(caller, request, team, id, query.filter(), paging.from, paging.limit)
   ViolationList { violations: page.items, next: page.next }
 }
@@ -104,6 +119,7 @@ fn download(
   id: Str,
   query: FilterQuery,
 ) {
+  refuse_unknown_options(request)
   filter = query.filter()
   head = http.bytes(200, sheets.content_type, []).as_attachment("violations.csv")
   out.send_with(head, to => {
