@@ -64,6 +64,15 @@ pub fn new_trace(signal_count: Size, group_count: Size) -> NewTrace {
   NewTrace { name: "t", signals, groups }
 }
 
+// A trace of 1,000 mutex groups that each have all of `signals`.
+pub fn mutex_trace(signals: [Text]) -> NewTrace {
+  groups = List.filled_by(1_000, at => Group { name: "g{at}", rule: "mutex", signals })
+  NewTrace { name: "t", signals, groups }
+}
+
+// The layout that takes the most memory to read: 4 MiB of the shortest names.
+pub fn densest_trace() -> NewTrace { mutex_trace(List.filled_by(800, at => at.to_radix(36, 2))) }
+
 // Returns the trace's id.
 pub fn Team.open(self, new: NewTrace) -> Text {
   @rig.post_json<Made>("/traces", json.encode(new)).id

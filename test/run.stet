@@ -4,14 +4,7 @@ import json
 import tasks
 import unix
 import web
-import ./client { Group, Made, NewTrace, Trace, done, new_trace, set_up_team, start }
-
-// The layout that takes the most memory to read: 4 MiB of the shortest names.
-fn densest_trace() -> NewTrace {
-  signals = List.filled_by(800, at => at.to_radix(36, 2))
-  groups = List.filled_by(1_000, at => Group { name: "g{at}", rule: "mutex", signals })
-  NewTrace { name: "t", signals, groups }
-}
+import ./client { Made, Trace, densest_trace, done, new_trace, set_up_team, start }
 
 fn main() {
   var server = start()
