@@ -425,6 +425,43 @@ test "a large layout waits for its team's others, but small ones and other teams
   })
 }
 
+type Mebibytes = Int where 1 <= it <= 3
+type TeamCount = Int where 8 <= it <= 12
+
+// A layout takes about ten times its size until it's saved, so the server can afford few at once.
+test "however many teams open large layouts, 16 MiB are held at once, and a small one goes on" (
+  team_count: TeamCount,
+  sizes: [Mebibytes; 12],
+) {
+  set_time_limit(5m)
+  with_server(() => {
+    benches = List.filled_by(team_count + 1, at => set_up_bench("team{at}"))
+    rigs = benches.map(bench => bench.add_rig("rig").0.with_timeout(2m))
+    small = new_trace("t")
+    bodies = sizes[..team_count].map(size => small.pad_end(size << 20)) + [small]
+
+    // Nothing is saved until every request has been let in or refused.
+    set_disk_fault(:slow(21s))
+    replies = tasks.map_index(rigs.size, at => {
+      if at == team_count { _ = tasks.sleep(1s) }
+      rigs[at].post("/traces", bodies[at])
+    })
+
+    set_disk_fault(:ok)
+    wait(2m)
+    var held = 0
+    for at, reply in replies {
+      is_opened = reply.status() == 201
+      expect is_opened or (reply.status() == 429 and reply.text_at("error") == "busy")
+      listed = benches[at].engineer.get("{benches[at].path}/traces").int_at("traces.size")
+      expect listed == if is_opened { 1 } else { 0 }
+      if is_opened and at < team_count { held += sizes[at] }
+    }
+
+    expect min(sizes[..team_count].sum(), 14) <= held <= 16 and replies[team_count].status() == 201
+  })
+}
+
 // ## Checks
 
 test "chunks are checked as they arrive, and are then erased" {
