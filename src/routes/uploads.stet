@@ -14,6 +14,12 @@ const max_layout_bytes = 4 << 20
 const max_chunk_bytes = 16 << 20
 const max_wait = 20s
 
+const max_small_layout_bytes = 64 << 10
+const max_shared_layout_bytes = 16 << 20
+
+// This comes after `max_wait`, and has to leave time to save within a request's 30 seconds.
+const max_shared_wait = 5s
+
 pub fn add_routes(edit router: http.Router<Text>) {
   router.with(http.Options { caller_kinds: ["team_key"] }, rigs => {
     rigs.with(http.Options { max_body: max_layout_bytes, cpu: 2s }, group => {
@@ -42,23 +48,29 @@ fn open(
   body: http.Body,
   unread: http.Later<NewTrace>,
 ) -> Response {
-  // Once it's read, a layout takes many times its size until it's saved. So a team's layouts share
-  // the room for one of the largest.
-  team = access.rig(database.members(), caller).team
-  slots.run_when_free_by_size(
-    "layouts of {team}",
-    body.bytes.size,
-    max_layout_bytes,
-    max_wait,
-    () => {
-      new = unread.read()
-      resolved = Layout(new.signals, new.groups, new.unless) catch mistake { fail refusal(mistake) }
-      database.write(request, caller, (state, tx) => {
-        rig = access.rig(tx.members, caller)
-        Created(state.traces.open(edit tx, rig, new.name, resolved)).respond()
-      })
-    },
-  ) else fail error.new(429, "The team is opening too many traces at once.", code: "busy")
+  with_room_for_layout(access.rig(database.members(), caller).team, body.bytes.size, () => {
+    new = unread.read()
+    resolved = Layout(new.signals, new.groups, new.unless) catch mistake { fail refusal(mistake) }
+    database.write(request, caller, (state, tx) => {
+      rig = access.rig(tx.members, caller)
+      Created(state.traces.open(edit tx, rig, new.name, resolved)).respond()
+    })
+  })
+}
+
+// Once it's read, a layout takes many times its size until it's saved. So a team's layouts share
+// the room for one of the largest, and all teams' share the room for a few. Small ones have that
+// much again, so that they never wait behind other teams' large ones.
+fn with_room_for_layout(
+  team: Str,
+  size: Size,
+  open_it: fn() -> Response fails error.Error,
+) -> Response {
+  kind = if size <= max_small_layout_bytes { "small layouts" } else { "large layouts" }
+  slots.run_when_free_by_size("layouts of {team}", size, max_layout_bytes, max_wait, () => {
+    slots.run_when_free_by_size(kind, size, max_shared_layout_bytes, max_shared_wait, open_it)
+      else fail error.new(429, "The server is opening too many traces at once.", code: "busy")
+  }) else fail error.new(429, "The team is opening too many traces at once.", code: "busy")
 }
 
 fn refusal(mistake: Mistake) -> error.Error {
