@@ -462,6 +462,42 @@ test "however many teams open large layouts, 16 MiB are held at once, and a smal
   })
 }
 
+test "an upload that waits too long for the server to start on it gets 429, and changes nothing" {
+  set_time_limit(2m)
+  with_server(() => {
+    bench = set_up_bench("ann")
+    rig = bench.add_rig("rig").0.with_timeout(5m)
+    (first, path) = (open_trace(rig), open_trace(rig))
+    (slow, late) = each(
+      (
+        rig.new_request("PUT", "{first}/chunks/0", example, :text),
+        rig.new_request("PUT", "{path}/chunks/0", example, :text),
+      ),
+      (
+        rig.new_request("POST", "/traces", new_trace("first").pad_end(4 << 20)),
+        rig.new_request("POST", "/traces", new_trace("late")),
+      ),
+    )
+
+    // The server runs 512 requests at once, and each of these waits 20 seconds behind the first.
+    set_disk_fault(:slow(1m))
+    (_, replies) = tasks.all(
+      () => slow.send(),
+      () => {
+        _ = tasks.sleep(1s)
+        tasks.map_index(1_100, _ => late.send())
+      },
+    )
+
+    expect replies.all(reply => reply.status() == 429 and reply.text_at("error") == "busy")
+    expect replies.any(reply => reply.contains("The server is busy."))
+    set_disk_fault(:ok)
+    wait(5m)
+    expect not bench.engineer.get("{bench.path}/traces").contains("late")
+    expect rig.get(path).int_at("chunks") == 0
+  })
+}
+
 // ## Checks
 
 test "chunks are checked as they arrive, and are then erased" {
