@@ -42,6 +42,7 @@
 - A chunk gets 429 `busy` if it has waited 20 seconds behind its team's other chunks.
 - A team opens 4 MiB of layouts at a time, and a request that has waited 20 seconds behind them gets 429.
 - All teams together open 16 MiB of large layouts at a time, and as much of those of up to 64 KiB. A request that has waited 5 seconds for that room gets 429 `busy`.
+- A layout or a chunk gets 429 `busy` if an overloaded server can't start on it within 30 seconds. Other requests then get 503.
 - A trace may have 1,000,000 violations, which fit in a spreadsheet, and a team's traces 50,000,000 together. Excused cycles make none. Unfinished traces count toward a team's violations, and failed or deleted ones don't.
 - A check stops at the first line that passes either limit, so near a team's quota, which trace fails depends on which is checked first. If one line passes both, the problem is `too_many_violations`.
 - A trace that failed before there was `team_full` keeps its problem, even if that's `too_many_violations` with 1,000,000 or fewer.

@@ -2,6 +2,7 @@
 // what must always hold, and README.md says what makes sure of it.
 
 import cores
+import error
 import settings
 import system
 import server/auth
@@ -32,6 +33,18 @@ fn sign_in(request: http.SignInRequest) -> auth.SignIn<Text> {
   members.identify_caller(request, database.members())
 }
 
+// The library gives 503 to a request that has waited too long to start, as when very many large
+// bodies come at once. But a rig that's uploading is told to try again only after a 429.
+fn respond_to_failure(request: http.Request, failure: error.Error) -> http.Response {
+  if failure.status == 503
+      and failure.cause is :request_check
+      and uploads.takes_large_body(request) {
+    return http.coded_errors(request, error.new(429, "The server is busy.", code: "busy"))
+  }
+
+  http.coded_errors(request, failure)
+}
+
 fn main() {
   system.private_file_modes()  // so that this machine's other users can't read what it saves
   host = settings.host("HOST") else "127.0.0.1"
@@ -47,7 +60,7 @@ fn main() {
         port,
         http_config,
         sign_in,
-        http.coded_errors,
+        respond_to_failure,
         add_routes,
         store: database.upkeep(),
       )

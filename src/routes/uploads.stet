@@ -35,6 +35,10 @@ pub fn add_routes(edit router: http.Router<Text>) {
   })
 }
 
+pub fn takes_large_body(request: Request) -> Bool {
+  request.route() is "/traces" | "/traces/:id/chunks/:number"
+}
+
 data NewTrace is Json {
   name: Name,
   signals: SignalNames,
