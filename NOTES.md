@@ -1,7 +1,7 @@
 # Notes
 
 ## Open questions about the spec
-- Is a violation "in a window" if it begins before the window, or ends after it? The ticket doesn't say, and none of its cases has one. It's listed if any of its cycles is in the window, or a group that's stuck for the whole of a window would look clean there. So a violation that crosses from one window into the next is listed in both.
+None.
 
 ## What must always hold
 1. An excused cycle is never reported. Every other cycle that breaks a group's rule is in exactly one reported run for that group, and no other cycle is in any.
@@ -27,16 +27,16 @@
 - A condition excuses each cycle on which its signal is at its level, and the 0 to 1,000,000 `settle` cycles after it. Nothing is assumed about the time before cycle 0.
 - An excused cycle counts as obeying the group's rule, and in the summary only as excused. It keeps its number, and its line can still be bad.
 - A group is `broken` if it has a violation, else `clean` if it has a good cycle, else `unchecked`. A trace has `unchecked_groups` only once it's `done`.
-- `start_cycle` and `end_cycle` narrow the violations to those that have a cycle in that window, which includes both ends, and `group` to the group with exactly that name. Each is shown whole, so its witness may be outside the window. The summary and a trace's counts are never narrowed.
+- `start_cycle` and `end_cycle` narrow the violations to those that have a cycle in that window, which includes both ends, and `group` to the group with exactly that name. Each is shown whole, with its own witness, which may be outside the window. The summary and a trace's counts are never narrowed.
 - A window's end is written in digits, and may be any distance past the trace. One that's empty or isn't digits gets 400 with its `field`, and so does an `end_cycle` before the start. As with a bad `limit`, that's so even if the trace has no report.
 - An unknown option of the violations is refused even if the trace has no report, and names are case-sensitive. One with no name, as in `?=3`, gets no `field`. Beside a value that can't be read, either may be the one that's reported. Other routes ignore unknown options.
 - A `group` that the trace doesn't have, even an empty one, gets 400 `unknown_group`, but only once the trace has a report.
-- `limit` counts only the violations that match. A narrowed page comes within about two seconds, even among a million violations.
+- `limit` counts only the violations that match. A narrowed page that's asked for alone comes within about two seconds, even among a million violations.
 - The summary has the same readers and refusals as the violations. A trace that was stored before there were summaries has one too.
 - A trace has 1 to 10,000 signals and 1 to 1,000 groups, which with their conditions take at most 4 MiB of JSON. Groups may share signals, and may have just one.
 - A signal's name has up to 200 printable ASCII characters and no spaces. Names are case-sensitive, and can't be repeated among a trace's signals, among its groups or within a group.
 - The name of a group, a trace or a rig has up to 200 characters, and a team's has up to 100.
-- A blank line is a bad line. The last line may end with a CR that has no LF. A trace with no cycles is done, with no violations, and all its groups are unchecked.
+- A blank line is a bad line, and so is one with a byte-order mark. The last line may end with a CR that has no LF. A trace with no cycles is done, with no violations, and all its groups are unchecked.
 - A chunk has up to 16 MiB, and a trace up to 100,000 chunks. A chunk gets 409 if it's out of order, differs from the one that had its number, or comes after the upload has finished or the check has failed.
 - An encoding's letter case doesn't matter, and an empty `Content-Encoding` names none. A rig's encoded chunk gets 415 before its trace or its number is looked at.
 - A chunk gets 429 `busy` if it has waited 20 seconds behind its team's other chunks.
@@ -53,6 +53,6 @@
 - A rig can't read reports. If its key is revoked, its unfinished traces can only be deleted.
 - A rig's key works until it's revoked, even if the engineer who created it leaves.
 - Anyone may sign up and create a team, and all of a team's engineers have the same rights. Quotas and turns go by team, and not by account.
-- An engineer is added to a team without being asked, and may leave unless they're its last. Teams and accounts can't be deleted.
+- An engineer is added to a team without being asked, and may leave unless they're its last. Teams and accounts can't be deleted, and a password can't be changed.
 - An engineer may create 100 teams. A team has up to 1,000 engineers and 1,000 rigs.
-- In a spreadsheet, a name that could run as a formula or be changed as a number, such as 007, has a ' before it.
+- In a spreadsheet, a name that could run as a formula or be changed as a number, such as 007, has a ' before it. A ' may also follow a comma or a semicolon inside a name, as in `a,'=b`.
