@@ -571,6 +571,8 @@ pub fn Turn.check(self) -> Slice {
     if @is_part_of(sent) { sent.leads_to(result, @from) }
   }
 
+  claim (result.problem is some(:team_full)) == (@room < result.checker.violations <= 1_000_000)
+
   slice.check_slice(@layout, @checker, @input, @room)
 }
 
@@ -625,10 +627,12 @@ pub fn Traces.save_turn(edit self, key: TraceKey, from: Size, checked: Slice) {
     if (old self).stands_for(key, sent) and sent.leads_to(checked, from) { @stands_for(key, sent) }
   }
 
-  // A check that ends here is blamed on the design exactly when the trace has too many of its own.
+  // A check that ends here is blamed on the design exactly when the trace has too many of its own,
+  // and on its team only if that's what the turn found.
   claim if (old @traces).row(key) is some(earlier) and @traces.row(key) is some(later) {
     if earlier.outcome is none and later.outcome is some(outcome) {
       (outcome is :failed(:too_many_violations)) == (later.violations > 1_000_000)
+        and (outcome is :failed(:team_full)) == (checked.problem is some(:team_full))
     }
   }
 
