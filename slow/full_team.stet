@@ -26,7 +26,8 @@ fn main() {
   (state, million) = (new_trace(3, 1), "000\n100\n".repeat(1_000_000))
   abandoned = List.filled_by(50, _ => abandon(full, million))
 
-  first = full.upload(state, "000\n")
+  // With a line break, this could fail before its upload is finished, and finishing would get 409.
+  first = full.upload(state, "000")
   full.expect_outcome(first, failed("team_full", 1, 1))
   report = full.engineer.send("/teams/{full.id}/traces/{first}/violations", web.Request {})
   if report.status() != some(409) { panic("a failed trace has a report") }
