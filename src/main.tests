@@ -102,6 +102,21 @@ fn outcome(rig: TestClient, path: Str) -> Reply {
   rig.get(path)
 }
 
+// ## Accounts
+
+test "logging in needs the password, and logging out ends just that session" {
+  with_server(() => {
+    first = sign_up("ann")
+    expect anonymous().post("/login", `{"name":"ann","password":"wrong password"}`).status() == 401
+    login = anonymous().post("/login", `{"name":"ann","password":"ann password"}`)
+    second = as_user("ann again").with_login(login)
+    expect second.get("/teams").status() == 200
+
+    expect second.post("/logout", "").status() == 204
+    expect second.get("/teams").status() == 401 and first.get("/teams").status() == 200
+  })
+}
+
 // ## Teams
 
 test "an engineer sees a team only while they're in it" {
@@ -156,6 +171,18 @@ test "a rig's key is shown once, isn't an engineer's, and can be revoked" {
 
     expect bench.engineer.delete(key).status() == 204
     expect bench.engineer.get("{bench.path}/rigs").int_at("rigs.size") == 0
+  })
+}
+
+test "a rig's key outlasts the engineer who created it" {
+  with_server(() => {
+    bench = set_up_bench("ann")
+    (bob, seat) = bench.add_engineer("bob")
+    (rig, _) = Bench { engineer: bob, path: bench.path }.add_rig("rig")
+    expect bench.engineer.delete(seat).status() == 204
+
+    expect rig.post("/traces", new_trace("t", abc, state_unless(""))).status() == 201
+    expect bob.get("{bench.path}/traces").status() == 404
   })
 }
 
@@ -261,6 +288,23 @@ test "a chunk that's still on its way when its rig is revoked isn't taken" {
   })
 }
 
+test "opening a trace again with the same idempotency key opens no other, even after a restart" {
+  with_server(() => {
+    bench = set_up_bench("ann")
+    (rig, _) = bench.add_rig("rig")
+    retrying = rig.with_header("idempotency-key", "bench-3-run-0001")
+    body = new_trace("t", abc, state_unless(""))
+    first = retrying.post("/traces", body)
+    kill()
+    start([])
+    second = retrying.post("/traces", body)
+
+    expect first.status() == 201 and second.status() == 201
+    expect first.text_at("id") == second.text_at("id")
+    expect bench.engineer.get("{bench.path}/traces").int_at("traces.size") == 1
+  })
+}
+
 test "a team's traces are listed in pages, newest first" {
   with_server(() => {
     bench = set_up_bench("ann")
@@ -329,6 +373,22 @@ test "an encoded chunk is refused, and its trace goes on" {
     done = outcome(rig, path)
     expect done.text_at("status") == "done"
     expect done.int_at("cycles") == 2 and done.int_at("violations") == 0
+  })
+}
+
+test "an encoded chunk is refused before its trace or its number is looked at" {
+  with_server(() => {
+    (rig, _) = set_up_bench("ann").add_rig("rig")
+    encoder = rig.with_header("content-encoding", "gzip")
+    for (path, number, status, code) in [
+      (open_trace(rig, abc, state_unless("")), 5, 409, "out_of_order"),
+      ("/traces/{"0".repeat(32)}", 0, 404, "not_found"),
+    ] {
+      encoded = put_chunk(encoder, path, number, "100\n")
+      expect encoded.status() == 415 and encoded.text_at("error") == "unsupported_encoding"
+      plain = put_chunk(rig, path, number, "100\n")
+      expect plain.status() == status and plain.text_at("error") == code
+    }
   })
 }
 
@@ -543,6 +603,21 @@ test "a trace that stops inside a line fails, and an empty one is done" {
   })
 }
 
+test "a byte-order mark makes a bad line, but the last line may end with just a CR" {
+  with_server(() => {
+    bench = set_up_bench("ann")
+    (rig, _) = bench.add_rig("rig")
+    marked = check_lines(rig, open_trace(rig, abc, state_unless("")), "\u{feff}100\n")
+    expect marked.text_at("status") == "failed" and marked.text_at("problem") == "bad_line"
+    expect marked.int_at("cycles") == 0
+
+    path = open_trace(rig, abc, state_unless(""))
+    done = check_lines(rig, path, "100\r\n000\r")
+    expect done.text_at("status") == "done" and done.int_at("cycles") == 2
+    expect bench.violation_rows(path) == ["state,one_hot,1,1,1,none_high,a b c"]
+  })
+}
+
 // ## Reports
 
 const report_forms = ["violations", "violations.csv", "groups", "groups.csv"]
@@ -666,6 +741,18 @@ test "a name can't run as a formula in the spreadsheet, or add a cell" {
     expect put_chunk(rig, path, 0, "0").status() == 200 and finish(rig, path, 1).status() == 202
     wait(1s)
     expect bench.download(path)[1] == [`'=1,"x"`, "one_hot", "0", "0", "0", "none_high", "'@a"]
+  })
+}
+
+test "a formula after a comma in a name is guarded in the spreadsheet, and not in the JSON" {
+  with_server(() => {
+    bench = set_up_bench("ann")
+    (rig, _) = bench.add_rig("rig")
+    path = open_trace(rig, `["a,=b","c"]`, `[{"name":"g","rule":"mutex","signals":["a,=b","c"]}]`)
+    _ = check_lines(rig, path, "11")
+    page = bench.engineer.get("{bench.path}{path}/violations")
+    expect page.json_at("violations.0.witness.signals") == `["a,=b","c"]`
+    expect bench.download(path)[1] == ["g", "mutex", "0", "0", "0", "both_high", "a,'=b c"]
   })
 }
 
@@ -1203,6 +1290,24 @@ test "a mistake in a window is refused, with its field" {
       reply = bench.refusal(path, options)
       expect reply.status() == 400 and reply.text_at("field") == field
     }
+  })
+}
+
+test "a mistake in a window is refused even before there's a report" {
+  with_server(() => {
+    bench = set_up_bench("ann")
+    (rig, _) = bench.add_rig("rig")
+    path = open_trace(rig, abc, state_unless(""))
+    for (options, field) in [
+      ("start_cycle=7&end_cycle=6", "end_cycle"),
+      ("start_cycle=1&start_cycle=8", "start_cycle"),
+    ] {
+      reply = bench.refusal(path, options)
+      expect reply.status() == 400 and reply.text_at("field") == field
+    }
+
+    early = bench.refusal(path, "start_cycle=6&end_cycle=7")
+    expect early.status() == 409 and early.text_at("error") == "not_done"
   })
 }
 
