@@ -43,16 +43,25 @@ pub type Chunk { bytes: [u8], hash: [u8; 32] }
 
 pub fn Chunk.new(bytes: [u8]) -> Chunk { Chunk { bytes, hash: sha256.sha256(bytes) } }
 
+// These keys are tuples, so that one trace's rows can be walked. Each begins with that trace's key.
+type ChunkKey = (Text, Text, Int)           // Then the chunk's number
+type PieceKey = (Text, Text, Int)           // Then where in the trace the piece ends
+type ViolationKey = (Text, Text, Int, Int)  // Then a run's first cycle and its group's position
+
+fn violation_key(trace: TraceKey, first_cycle: Int, group: Int) -> ViolationKey {
+  (trace.0, trace.1, first_cycle, group)
+}
+
 pub type Traces {
   traces: store.Table<TraceKey, Trace, store.InMemory, TraceIndexes> = store.Table(),
   layouts: store.Table<TraceKey, Layout, store.OnDisk> = store.Table(),
-  // By the chunk's number. They tell a retry from a different chunk.
-  chunk_hashes: store.Table<(Text, Text, Int), [u8; 32], store.OnDisk> = store.Table(),
-  // The bytes that haven't been checked yet, by where in the trace each piece ends.
-  pieces: store.Table<(Text, Text, Int), List<u8>, store.OnDisk> = store.Table(),
+  // These tell a retry from a different chunk.
+  chunk_hashes: store.Table<ChunkKey, [u8; 32], store.OnDisk> = store.Table(),
+  // The bytes that haven't been checked yet.
+  pieces: store.Table<PieceKey, List<u8>, store.OnDisk> = store.Table(),
   checkers: store.Table<TraceKey, Checker, store.OnDisk> = store.Table(),
-  // By first cycle and then group, which is a report's order.
-  violations: store.Table<(Text, Text, Int, Int), Run, store.OnDisk> = store.Table(),
+  // Their keys put them in a report's order.
+  violations: store.Table<ViolationKey, Run, store.OnDisk> = store.Table(),
   // By group, once the trace is done. Older traces have none, so read them with `tallies_of`.
   tallies: store.Table<TraceKey, List<Tally>, store.OnDisk> = store.Table(),
 }
@@ -135,6 +144,11 @@ fn Traces.find(self, team: Str, id: Str) -> Trace {
   found
 }
 
+// Only a trace that has been swept has none.
+fn Traces.layout_of(self, key: TraceKey) -> Layout {
+  @layouts.get(key) else panic("a trace has a layout")
+}
+
 fn Traces.view(self, key: TraceKey, of: Trace) -> TraceView {
   claim @is_view_of(result, key, of)
 
@@ -143,8 +157,7 @@ fn Traces.view(self, key: TraceKey, of: Trace) -> TraceView {
   // A trace that's older than summaries has a count of 0. It has no conditions, so that's right
   // unless it has no cycles either.
   if shown.unchecked_groups != some(0) or shown.cycles > 0 { return shown }
-  layout = @layouts.get(key) else panic("a trace has a layout")
-  TraceView { ..shown, unchecked_groups: layout.groups.size }
+  TraceView { ..shown, unchecked_groups: @layout_of(key).groups.size }
 }
 
 // Adds up an amount over the team's traces, for a quota.
@@ -367,7 +380,7 @@ pub fn Traces.report_page(
   }
 
   @for_engineer(engineer, id).require_report()
-  layout = @layouts.get((engineer.team, id)) else panic("a trace has a layout")
+  layout = @layout_of((engineer.team, id))
   if filter.has_unknown_group(layout) {
     unknown = error.bad_request("The trace has no such group.", code: "unknown_group")
     fail error.with_field(unknown, "group")
@@ -391,13 +404,14 @@ fn Traces.page_of_violations(
   // Runs are kept by their first cycle, and any earlier one may reach into the window. So the walk
   // can stop at the window's end, but can't begin at its start.
   rows = @violations.all().under(key).through((key.0, key.1, filter.end_cycle))
-  page = rows.page(cursor, limit, (at, run) => page_item(layout, filter, at.3, run))
+  page = rows.page(cursor, limit, ((_, _, _, group), run) => page_item(layout, filter, group, run))
   prove every item in page.items {
-    any at: (Text, Text, Int, Int) {
-      at.0 == key.0
-        and at.1 == key.1
+    any at: ViolationKey {
+      spec (team, id, _, group) = at
+      team == key.0
+        and id == key.1
         and @violations.row(at) is some(run)
-        and item.describes(layout, at.3, run)
+        and item.describes(layout, group, run)
         and item.is_wanted_by(filter)
     }
   }
@@ -438,7 +452,7 @@ pub fn Traces.summary_page(
 
   checked = @for_engineer(engineer, id)
   checked.require_report()
-  layout = @layouts.get((engineer.team, id)) else panic("a trace has a layout")
+  layout = @layout_of((engineer.team, id))
   tallies = @tallies_of((engineer.team, id), layout)
   start = page_start(cursor, id, layout.groups.size)
   end = min(start + limit, layout.groups.size)
@@ -481,11 +495,10 @@ fn Traces.tally_violations(self, key: TraceKey, layout: Layout) -> List<Tally> {
   for row in @violations.all().under(key) {
     invariant tallies.size == layout.groups.size
       and every each in tallies { each.excused_cycles == 0 }
-    invariant every at: (Text, Text, Int, Int) {
-      identical(
-        _rest.rows_left().get(at),
-        if (at.0, at.1) == key and last.is_before(at.2, at.3) { @violations.row(at) } else { none },
-      )
+    invariant every at: ViolationKey {
+      spec (team, id, first_cycle, of_group) = at
+      spec is_left = (team, id) == key and last.is_before(first_cycle, of_group)
+      identical(_rest.rows_left().get(at), if is_left { @violations.row(at) } else { none })
     }
 
     invariant every whole: Lines {
@@ -591,7 +604,7 @@ pub fn Traces.next_turn(self, key: TraceKey, team_quota: Int = max_violations_pe
   Turn {
     from: current.bytes_checked,
     input: @next_input(key, current),
-    layout: @layouts.get(key) else panic("a trace has a layout"),
+    layout: @layout_of(key),
     checker: @checkers.get(key) else panic("a trace has a checker until its check ends"),
     room: current.violations + unused,
   }
@@ -665,9 +678,10 @@ pub fn Traces.save_turn(edit self, key: TraceKey, from: Size, checked: Slice) {
 
 // Removes the pieces that end after the byte `from`, and no later than `to`.
 fn Traces.remove_pieces(edit self, key: TraceKey, from: Size, to: Size) {
-  claim every at: (Text, Text, Int) {
+  claim every at: PieceKey {
+    spec (of_team, of_id, piece_end) = at
     identical(@pieces.row(at), (old @pieces).row(at))
-      or (@pieces.row(at) is none and (at.0, at.1) == key and at.2 <= to)
+      or (@pieces.row(at) is none and (of_team, of_id) == key and piece_end <= to)
   }
 
   (team, id) = key
@@ -682,7 +696,7 @@ fn Traces.save_violations(edit self, key: TraceKey, found: [Violation]) {
   claim @has_saved(old self, key, found) and @differs_only_in(old self, key)
 
   for each in found {
-    @violations.put((key.0, key.1, each.run.first, each.group), each.run)
+    @violations.put(violation_key(key, each.run.first, each.group), each.run)
   }
 }
 

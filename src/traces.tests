@@ -513,8 +513,8 @@ test "a finished report can't gain or lose a violation, until its trace is delet
   all.add_uploaded(key, "0\n1\n")
   all.check_all(key)
   invented = Run { first: 1, last: 1, witness: 1, fault: :none_high }
-  expect not is_allowed(all, after => after.violations.put((key.0, key.1, 1, 0), invented))
-  expect not is_allowed(all, after => after.violations.remove((key.0, key.1, 0, 0)))
+  expect not is_allowed(all, after => after.violations.put(violation_key(key, 1, 0), invented))
+  expect not is_allowed(all, after => after.violations.remove(violation_key(key, 0, 0)))
 
   all.mark_deleted(key)
   expect is_allowed(all, after => after.sweep(key))

@@ -57,7 +57,7 @@ spec fn Traces.has_pieces_of(self, key: TraceKey, text: [u8]) -> Bool {
 }
 
 spec fn Traces.run_at(self, key: TraceKey, first: Int, group: Int) -> Run? {
-  @violations.row((key.0, key.1, first, group))
+  @violations.row(violation_key(key, first, group))
 }
 
 // Whether the trace's saved violations are exactly its groups' runs, each under its own key.
@@ -131,11 +131,13 @@ spec fn Traces.unchecked_in(self, key: TraceKey, record: Trace) -> Int {
 
 // Whether no piece or violation has outlived its trace, for a new trace to inherit.
 pub spec fn Traces.has_no_stray_rows(self) -> Bool {
-  (every key: (Text, Text, Int) {
-    @pieces.row(key) is none or @traces.row((key.0, key.1)) is not none
+  (every at: PieceKey {
+    (team, id, _) = at
+    @pieces.row(at) is none or @traces.row((team, id)) is not none
   })
-    and every key: (Text, Text, Int, Int) {
-      @violations.row(key) is none or @traces.row((key.0, key.1)) is not none
+    and every at: ViolationKey {
+      (team, id, _, _) = at
+      @violations.row(at) is none or @traces.row((team, id)) is not none
     }
 }
 
@@ -150,13 +152,17 @@ pub spec fn Traces.differs_only_in(self, before: Traces, key: TraceKey) -> Bool 
         and identical(@checkers.row(at), before.checkers.row(at))
         and identical(@tallies.row(at), before.tallies.row(at)))
   })
-    and (every at: (Text, Text, Int) {
-      (at.0, at.1) == key
-        or (identical(@chunk_hashes.row(at), before.chunk_hashes.row(at))
-          and identical(@pieces.row(at), before.pieces.row(at)))
+    and (every at: ChunkKey {
+      (team, id, _) = at
+      (team, id) == key or identical(@chunk_hashes.row(at), before.chunk_hashes.row(at))
     })
-    and every at: (Text, Text, Int, Int) {
-      (at.0, at.1) == key or identical(@violations.row(at), before.violations.row(at))
+    and (every at: PieceKey {
+      (team, id, _) = at
+      (team, id) == key or identical(@pieces.row(at), before.pieces.row(at))
+    })
+    and every at: ViolationKey {
+      (team, id, _, _) = at
+      (team, id) == key or identical(@violations.row(at), before.violations.row(at))
     }
 }
 
@@ -315,11 +321,12 @@ proof fn saving_updates_report(
 }
 
 spec fn Traces.has_row_for(self, shown: ViolationView, key: TraceKey, of: Layout) -> Bool {
-  any at: (Text, Text, Int, Int) {
-    at.0 == key.0
-      and at.1 == key.1
+  any at: ViolationKey {
+    (team, id, _, group) = at
+    team == key.0
+      and id == key.1
       and @violations.row(at) is some(run)
-      and shown.describes(of, at.3, run)
+      and shown.describes(of, group, run)
   }
 }
 
