@@ -1,5 +1,6 @@
 // The stored traces. Every key begins with a team's id and a trace's.
-part traces/quotas, traces/rigs, traces/rules, traces/spec
+part traces/rigs, traces/engineers, traces/violations, traces/summary
+part traces/quotas, traces/rules, traces/spec
 
 import error
 import sha256
@@ -81,233 +82,6 @@ fn Traces.view(self, key: TraceKey, of: Trace) -> TraceView {
   // unless it has no cycles either.
   if shown.unchecked_groups != some(0) or shown.cycles > 0 { return shown }
   TraceView { ..shown, unchecked_groups: @layout_of(key).groups.size }
-}
-
-// ## For engineers
-
-fn Traces.for_engineer(self, engineer: Engineer, id: Str) -> Trace {
-  claim succeeds == (@traces.row((engineer.team, id)) is some(own) and not own.is_deleted)
-  claim if succeeds { @traces.row((engineer.team, id)) == some(result) }
-
-  @find(engineer.team, id)
-}
-
-pub fn Traces.show_to_engineer(self, engineer: Engineer, id: Str) -> TraceView {
-  claim succeeds == (@traces.row((engineer.team, id)) is some(own) and not own.is_deleted)
-  claim if succeeds {
-    @traces.row((engineer.team, id)) is some(own) and @is_view_of(result, (engineer.team, id), own)
-  }
-
-  @view((engineer.team, id), @for_engineer(engineer, id))
-}
-
-// A page of the team's traces, newest first.
-pub fn Traces.list(self, engineer: Engineer, cursor: Str, limit: Int) -> store.Page<TraceView> {
-  claim every item in result.items {
-    @traces.row((engineer.team, item.id)) is some(own)
-      and not own.is_deleted
-      and @is_view_of(item, (engineer.team, item.id), own)
-  }
-
-  page = @traces.all().under(engineer.team).reversed().page(cursor, limit, (key, row) => {
-    if row.is_deleted { none } else { (key, row) }
-  })
-
-  store.Page { items: page.items.map(((key, row)) => @view(key, row)), next: page.next }
-}
-
-pub fn Traces.delete(edit self, engineer: Engineer, id: Str) {
-  claim @differs_only_in(old self, (engineer.team, id))
-
-  var unwanted = @for_engineer(engineer, id)
-  unwanted.delete()
-  @traces.put((engineer.team, id), unwanted)
-}
-
-// A page of the violations that match `filter`. Fails unless the whole trace has been checked, and
-// has any group that `filter` names.
-pub fn Traces.report_page(
-  self,
-  engineer: Engineer,
-  id: Str,
-  filter: Filter,
-  cursor: Str,
-  limit: Int,
-) -> store.Page<ViolationView> {
-  spec has_report = @traces.row((engineer.team, id)) is some(own) and own.has_report()
-  claim succeeds
-    == (has_report
-      and @layouts.row((engineer.team, id)) is some(of)
-      and not filter.has_unknown_group(of))
-
-  // Whatever group is named, a trace that has no report says just that.
-  claim if @traces.row((engineer.team, id)) is some(own) and not own.is_deleted and not has_report {
-    fails error.Error { status: 409, .. }
-  }
-
-  // Each item is one of the runs of all that the rig sent, and was asked for.
-  claim every sent: Sent {
-    if succeeds and @stands_for((engineer.team, id), sent) {
-      every item in result.items { sent.has_violation(item) and item.is_wanted_by(filter) }
-    }
-  }
-
-  @for_engineer(engineer, id).require_report()
-  layout = @layout_of((engineer.team, id))
-  if filter.has_unknown_group(layout) {
-    unknown = error.bad_request("The trace has no such group.", code: "unknown_group")
-    fail error.with_field(unknown, "group")
-  }
-
-  @page_of_violations((engineer.team, id), layout, filter, cursor, limit)
-}
-
-fn Traces.page_of_violations(
-  self,
-  key: TraceKey,
-  layout: Layout,
-  filter: Filter,
-  cursor: Str,
-  limit: Int,
-) -> store.Page<ViolationView> {
-  claim every item in result.items {
-    @has_row_for(item, key, layout) and item.is_wanted_by(filter)
-  }
-
-  // Runs are kept by their first cycle, and any earlier one may reach into the window. So the walk
-  // can stop at the window's end, but can't begin at its start.
-  rows = @violations.all().under(key).through((key.0, key.1, filter.end_cycle))
-  page = rows.page(cursor, limit, ((_, _, _, group), run) => page_item(layout, filter, group, run))
-  prove every item in page.items {
-    any at: ViolationKey {
-      spec (team, id, _, group) = at
-      team == key.0
-        and id == key.1
-        and @violations.row(at) is some(run)
-        and item.describes(layout, group, run)
-        and item.is_wanted_by(filter)
-    }
-  }
-
-  page
-}
-
-fn page_item(layout: Layout, filter: Filter, group: Int, run: Run) -> ViolationView? {
-  claim if result is some(shown) {
-    shown.describes(layout, group, run) and shown.is_wanted_by(filter)
-  }
-
-  if not filter.matches(layout.groups[group].name, run) { return none }
-  ViolationView(layout, group, run)
-}
-
-// A page of the report's summary, in the groups' order. Fails unless the whole trace has been
-// checked.
-pub fn Traces.summary_page(
-  self,
-  engineer: Engineer,
-  id: Str,
-  cursor: Str,
-  limit: Size,
-) -> store.Page<GroupView> {
-  claim succeeds == (@traces.row((engineer.team, id)) is some(own) and own.has_report())
-
-  // It has the groups from the cursor on, each with the summary of all that the rig sent.
-  claim every sent: Sent {
-    if succeeds and @stands_for((engineer.team, id), sent) {
-      spec first = page_start(cursor, id, sent.layout.groups.size)
-      result.items.size == min(limit, sent.layout.groups.size - first)
-        and every at in 0..result.items.size {
-          result.items[at].describes(sent.layout, first + at, sent.whole().rows)
-        }
-    }
-  }
-
-  checked = @for_engineer(engineer, id)
-  checked.require_report()
-  layout = @layout_of((engineer.team, id))
-  tallies = @tallies_of((engineer.team, id), layout)
-  start = page_start(cursor, id, layout.groups.size)
-  end = min(start + limit, layout.groups.size)
-  store.Page {
-    items: List.filled_by(end - start, at => {
-      GroupView(layout, start + at, tallies[start + at], checked.cycles)
-    }),
-    next: if end < layout.groups.size { "{id}-{end}" } else { none },
-  }
-}
-
-// A trace that was opened before there were summaries wasn't tallied as it was checked. It has no
-// conditions, so its violations say all that there is to count.
-fn Traces.tallies_of(self, key: TraceKey, layout: Layout) -> List<Tally> {
-  claim every whole: Lines {
-    if @has_report_of(key, layout, whole.rows)
-        and tally.are_right(@tallies.row(key) else [], layout.groups, whole.rows) {
-      result.size == layout.groups.size
-        and every at in 0..result.size { result[at].is_right(layout.groups[at], whole.rows) }
-    }
-  }
-
-  if @tallies.get(key) is some(saved) and not saved.is_empty() { return saved }
-
-  @tally_violations(key, layout)
-}
-
-fn Traces.tally_violations(self, key: TraceKey, layout: Layout) -> List<Tally> {
-  claim result.size == layout.groups.size and every each in result { each.excused_cycles == 0 }
-  claim every whole: Lines {
-    if @has_report_of(key, layout, whole.rows) {
-      every at in 0..result.size {
-        result[at].agrees_with(runs_of(layout.groups[at], whole.rows))
-      }
-    }
-  }
-
-  var tallies = List.filled(layout.groups.size, Tally {})
-  spec var last = Place { first: Int.min_value() - 1, group: 0 }
-  for row in @violations.all().under(key) {
-    invariant tallies.size == layout.groups.size
-      and every each in tallies { each.excused_cycles == 0 }
-    invariant every at: ViolationKey {
-      spec (team, id, first_cycle, of_group) = at
-      spec is_left = (team, id) == key and last.is_before(first_cycle, of_group)
-      identical(_rest.rows_left().get(at), if is_left { @violations.row(at) } else { none })
-    }
-
-    invariant every whole: Lines {
-      if @has_report_of(key, layout, whole.rows) { have_counted(tallies, layout, whole.rows, last) }
-    }
-
-    ((_, _, first, group), run) = (row.key(), row.value())
-    spec before = tallies
-    spec next = Place { first, group }
-    tallies[group].add_run(run)
-    prove @comes_next(key, last, next) and @run_at(key, first, group) == some(run)
-    prove every whole: Lines {
-      if @has_report_of(key, layout, whole.rows) { have_counted(tallies, layout, whole.rows, next) }
-    } by {
-      counting_goes_on(self, key, layout, whole.rows, before, tallies, last, next, run)
-    }
-
-    spec last = next
-  }
-
-  prove every whole: Lines {
-    if @has_report_of(key, layout, whole.rows) {
-      every at in 0..tallies.size {
-        tallies[at].agrees_with(runs_of(layout.groups[at], whole.rows))
-      }
-    }
-  } by {
-    counting_ends(self, key, layout, whole.rows, tallies, last)
-  }
-
-  tallies
-}
-
-// As with the store's own pages, a cursor that isn't from this list gets the first page.
-fn page_start(cursor: Str, id: Str, group_count: Size) -> Size {
-  if cursor.strip_prefix("{id}-")?.to_int() is some(at) and 0 <= at < group_count { at } else { 0 }
 }
 
 // ## For the background checks
