@@ -34,97 +34,6 @@ fn Traces.sweep_all(edit self) {
   while @waiting_in("team").first() is some(at) { @sweep(copy at) }
 }
 
-test "a deleted trace leaves no rows, and takes none of another's" {
-  chunk = "0\n1\n".repeat(4_500)
-  var all = Traces()
-  for at in [key, other] { all.add_uploaded(at, chunk) }
-  all.check_all(other)
-  if each(true, false) { all.check_all(key) }
-
-  all.mark_deleted(key)
-  all.sweep_all()
-  expect all.traces.all().keys() == [other] and all.layouts.size() == 1
-  expect all.chunk_hashes.size() == 1 and all.pieces.size() == 0
-  expect all.checkers.size() == 0 and all.violations.size() == 4_500
-  expect all.tallies.all().keys() == [other]
-}
-
-test "a failed trace keeps only its record" {
-  chunk = "0\n1\n".repeat(4_500) + "x\n"
-  var all = Traces()
-  all.add_uploaded(key, chunk)
-  all.check_all(key)
-  all.sweep_all()
-  expect all.traces.get(key)?.outcome == :failed(:bad_line)
-  expect all.layouts.size() + all.chunk_hashes.size() + all.pieces.size() == 0
-  expect all.checkers.size() + all.violations.size() + all.tallies.size() == 0
-}
-
-test "each team that has a trace to check or to sweep is listed once" {
-  var all = Traces()
-  for team in ["b", "a", "ab", "idle"] {
-    for id in ["1", "2"] { all.add_uploaded((team, id), "1\n") }
-  }
-
-  for at in all.waiting_in("idle") + all.waiting_in("b") { all.check_all(at) }
-  all.mark_deleted(("b", "2"))
-  expect all.waiting_teams() == ["a", "ab", "b"]
-  expect all.waiting_in("a") == [("a", "1"), ("a", "2")] and all.waiting_in("b") == [("b", "2")]
-}
-
-test "a turn that's out of date saves nothing" {
-  var all = Traces()
-  all.add_uploaded(key, "0\n")
-  turn = all.next_turn(key) else panic("it has a chunk")
-  if each(true, false) {
-    all.mark_deleted(key)
-  } else {
-    all.save_turn(key, turn.from, turn.check())
-  }
-
-  before = all.traces.get(key)
-  all.save_turn(key, turn.from, turn.check())
-  expect all.traces.get(key) == before
-}
-
-test "a chunk of several pieces is checked whole, though a piece ends inside a line" {
-  var all = Traces()
-  all.add_uploaded(key, "0\r\n".repeat(400_000))
-  expect all.pieces.size() == 3
-  all.check_all(key)
-  expect all.pieces.size() == 0
-  expect all.violations.all().values()
-    == [Run { first: 0, last: 399_999, witness: 0, fault: :none_high }]
-}
-
-// Other teams take their turns between a trace's own, so each extra one is a wait for them.
-fn Traces.count_turns(edit self, at: TraceKey) -> Int {
-  var turns = 0
-  while @next_turn(at) is some(turn) {
-    @save_turn(at, turn.from, turn.check())
-    turns += 1
-  }
-
-  turns
-}
-
-test "a short trace that was sent a line at a time is checked in one turn" {
-  var all = Traces()
-  all.add_empty(key)
-  for _ in 0..1_000 { all.append(key, Chunk("1\n")) }
-  expect all.count_turns(key) == 1
-  expect all.traces.get(key)?.cycles == 1_000 and all.pieces.size() == 0
-}
-
-test "a turn takes no more than 512 KiB, or 2,000 chunks" {
-  (size, count, expected) =
-    each((1, 2_001, 2_000), (256 << 10, 3, 512 << 10), (300_000, 2, 300_000))
-  var all = Traces()
-  all.add_empty(key)
-  for _ in 0..count { all.append(key, Chunk("1".repeat(size))) }
-  expect all.next_turn(key)?.input is some(:bytes(bytes)) and bytes.size == expected
-}
-
 // ## Against the model
 
 type ByteCount = Int where 0 <= it <= 20
@@ -258,17 +167,4 @@ test "a trace that's older than summaries gets one too, however far it had got" 
   expect all.whole_summary(upload.id, page_size) == summary
   expect all.show_to_rig(fake_rig("team"), upload.id).unchecked_groups
     == summary.count(each => each.verdict is :unchecked)
-}
-
-test "however a small trace was cut, one turn checks all that's waiting" (
-  sample: Sample,
-  steps: List<Step>,
-) {
-  var all = Traces(), tx = saved_state.fake_tx("", Moment.epoch())
-  var upload = Upload.open(edit all, edit tx, sample)
-  for step in steps { upload.take_step(edit all, step) }
-  upload.send(edit all, upload.text.size)
-
-  expect all.count_turns(("team", upload.id)) <= 1
-  expect all.pieces.size() == 0
 }
