@@ -7,6 +7,6 @@ limits src/main.stet
   // `including` lets an operator link a subfolder to another disk, which they name in MORE_DATA.
   may edit ($DATA or data) including $MORE_DATA
   only src/background may use src/traces.Traces.waiting_teams, src/traces.Traces.waiting_in, src/traces.Traces.next_turn, src/traces.Traces.save_turn, src/traces.Traces.sweep
-  // Traces.view adds what an older trace's record lacks.
+  // Traces.view adds what the record of a trace from before summaries lacks.
   only src/traces may use src/trace.Trace.view
   nobody may use saved_state.Tx.skip_proof

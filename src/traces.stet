@@ -2,7 +2,7 @@
 // begins with a team's id and a trace's.
 
 // What the routes call.
-part traces/rigs, traces/engineers, traces/violations, traces/summary
+part traces/rigs, traces/engineers, traces/violations, traces/summary, traces/before_summaries
 
 // What the background work calls. It reaches any team's rows, so package.stet keeps it from the
 // routes.
@@ -17,6 +17,7 @@ import server/api_keys
 import server/saved_state { Tx }
 import server/store
 import ./access { Engineer, Rig }
+import ./core/before_summaries { are_right_or_missing, is_from_before_summaries }
 import ./core/checker { Checker, Violation, is_update }
 import ./core/filter { Filter }
 import ./core/layout { Layout }
@@ -56,7 +57,7 @@ pub type Traces {
   checkers: store.Table<TraceKey, Checker, store.OnDisk> = store.Table(),
   // Their keys put them in a report's order.
   violations: store.Table<ViolationKey, Run, store.OnDisk> = store.Table(),
-  // By group, once the trace is done. Older traces have none, so read them with `tallies_of`.
+  // By group, once the trace is done. Read them with `tallies_of`.
   tallies: store.Table<TraceKey, List<Tally>, store.OnDisk> = store.Table(),
 }
 
@@ -78,10 +79,6 @@ fn Traces.layout_of(self, key: TraceKey) -> Layout {
 fn Traces.view(self, key: TraceKey, of: Trace) -> TraceView {
   claim @is_view_of(result, key, of)
 
-  shown = of.view(key.1)
-
-  // A trace that's older than summaries has a count of 0. It has no conditions, so that's right
-  // unless it has no cycles either.
-  if shown.unchecked_groups != some(0) or shown.cycles > 0 { return shown }
-  TraceView { ..shown, unchecked_groups: @layout_of(key).groups.size }
+  if is_empty_and_from_before_summaries(of) { return @view_with_no_group_checked(key, of) }
+  of.view(key.1)
 }

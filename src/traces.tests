@@ -1,6 +1,5 @@
 import server/saved_state
 import ./access { fake_engineer, fake_rig }
-import ./core/checker { as_saved_before_summaries }
 import ./core/group { Group }
 import ./model { DrawnOptions, Sample }
 
@@ -146,25 +145,4 @@ test "a narrowed report matches the model, and has nothing of another trace's" (
       expect all.whole_report(uploads[at].id, page_size, filter) == sample.narrowed_report(options)
     }
   }
-}
-
-test "a trace that's older than summaries gets one too, however far it had got" (
-  drawn: Sample,
-  steps: List<Step>,
-  was_done: Bool,
-  page_size: PageSize,
-) {
-  sample = drawn.without_conditions()
-  var all = Traces(), tx = saved_state.fake_tx("", Moment.epoch())
-  var upload = Upload.open(edit all, edit tx, sample)
-  for step in steps { upload.take_step(edit all, step) }
-  expect all.checkers.update(("team", upload.id), saved => saved = as_saved_before_summaries(saved))
-  upload.finish(edit all)
-  if was_done { all.tallies.remove(("team", upload.id)) }
-
-  summary = sample.summary()
-  expect all.whole_report(upload.id, page_size) == sample.report()
-  expect all.whole_summary(upload.id, page_size) == summary
-  expect all.show_to_rig(fake_rig("team"), upload.id).unchecked_groups
-    == summary.count(each => each.verdict is :unchecked)
 }

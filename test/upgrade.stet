@@ -1,8 +1,8 @@
-// Starts the built server on data that was saved before there were excuses and summaries.
+// Starts the built server on traces from before summaries (src/core/before_summaries.stet).
 //
-// That build wrote before_summaries/. It has README.md's trace `boot` three times: checked whole,
-// with only its first chunk checked, and done with no chunks. The account and the key below were
-// made for this test.
+// An earlier build wrote before_summaries/. It has README.md's trace `boot` three times: checked
+// whole, with only its first chunk checked, and done with no chunks. The account and the key below
+// were made for this test.
 import exec
 import io
 import json { Json }

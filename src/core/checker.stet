@@ -1,6 +1,7 @@
 // Checks a trace a line at a time. Its bytes may be cut anywhere, even inside a line, and a Checker
 // can be saved between any two calls.
 import server/store
+import ./before_summaries { are_right_or_missing, is_from_before_summaries }
 import ./excuse
 import ./group { Group, fault_of }
 import ./layout { Layout }
@@ -18,8 +19,8 @@ pub type Checker {
   pub readonly cycles: Size = 0,
   pub readonly violations: Size = 0,
   unfinished_line: List<u8> = [],
-  runs: List<List<Run>>,  // by group
-  // These are by group too, but stay empty if the check began before there were excuses.
+  // These are by group. The last two are empty in a trace from before summaries.
+  runs: List<List<Run>>,
   excused_until: List<Size> = [],
   pub readonly tallies: List<Tally> = [],
 }
@@ -41,7 +42,8 @@ pub spec fn History.after(self, bytes: [u8]) -> History {
 pub spec fn Checker.has_checked(self, layout: Layout, history: History) -> Bool {
   @unfinished_line == history.lines.unfinished
     and history.lines.has_good_rows(layout.signals.size)
-    and (@tallies.size == layout.groups.size or (@tallies.size == 0 and layout.has_no_conditions()))
+    and (@tallies.size == layout.groups.size
+      or (is_from_before_summaries(@tallies) and layout.has_no_conditions()))
     and @has_checked_groups(layout, history.lines.rows, history.rows_handed_over)
 }
 
@@ -234,10 +236,9 @@ fn Checker.check_group(edit self, at: Size, group: Group, row: [u8]) {
   runs.add_fault(edit @runs[at], group, @cycles, fault)
   begins_run = @runs[at].size > count_before
   if begins_run { @violations += 1 }
-  if edit @tallies.get(at) is some(counts) { counts.add_broken_cycle(@cycles, begins_run) }
+  if not is_from_before_summaries(@tallies) { @tallies[at].add_broken_cycle(@cycles, begins_run) }
 }
 
-// A checker that has no tallies returns 0.
 pub fn Checker.unchecked_groups(self) -> Size {
   @tallies.count(each => each.verdict(@cycles) is :unchecked)
 }
@@ -293,9 +294,9 @@ pub fn Checker.take_violations(edit self) -> List<Violation> {
 pub proof fn ends_with_right_counts(checker: Checker, layout: Layout, whole: Lines) {
   require checker.is_ready_after(layout, whole)
   claim checker.cycles == whole.rows.size
-    and tally.are_right(checker.tallies, layout.groups, whole.rows)
+    and are_right_or_missing(checker.tallies, layout, whole.rows)
   claim checker.unchecked_groups()
-    == if checker.tallies.size == 0 {
+    == if is_from_before_summaries(checker.tallies) {
       0
     } else {
       layout.groups.count(group => tally.is_unchecked(group, whole.rows))

@@ -20,7 +20,7 @@ const layout_of_four = Layout {
   ],
 }
 
-// This checker as it's read back, if it was saved before there were excuses and summaries.
+// This checker as it's read back, if its trace is from before summaries.
 pub fn as_saved_before_summaries(checker: Checker) -> Checker {
   Checker { ..checker, excused_until: [], tallies: [] }
 }

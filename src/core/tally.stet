@@ -79,11 +79,9 @@ pub spec fn is_unchecked(group: Group, rows: [List<u8>]) -> Bool {
   count_excused(group, rows) == rows.size
 }
 
-// Whether `tallies` are right for `groups`. An older trace has none, and no conditions either.
 pub spec fn are_right(tallies: [Tally], groups: [Group], rows: [List<u8>]) -> Bool {
-  (tallies.size == groups.size
-      and every at in 0..groups.size { tallies[at].is_right(groups[at], rows) })
-    or (tallies.size == 0 and every group in groups { group.unless.size == 0 })
+  tallies.size == groups.size
+    and every at in 0..groups.size { tallies[at].is_right(groups[at], rows) }
 }
 
 // ## Lemmas

@@ -76,18 +76,19 @@ spec fn Traces.has_report_of(self, key: TraceKey, of: Layout, rows: [List<u8>]) 
     }
 }
 
-// Whether a trace that's done has the right counts. One that's older than summaries has no tallies.
+// Whether a trace that's done has the right counts.
 spec fn has_counts_of(record: Trace, tallies: [Tally], of: Layout, rows: [List<u8>]) -> Bool {
   record.cycles == rows.size
-    and tally.are_right(tallies, of.groups, rows)
-    and record.unchecked_groups == if tallies.size == 0 { 0 } else { count_unchecked(of, rows) }
+    and are_right_or_missing(tallies, of, rows)
+    and record.unchecked_groups
+      == if is_from_before_summaries(tallies) { 0 } else { count_unchecked(of, rows) }
 }
 
 spec fn count_unchecked(of: Layout, rows: [List<u8>]) -> Int {
   of.groups.count(group => tally.is_unchecked(group, rows))
 }
 
-// However old a trace is, a reset that's stuck can't pass unnoticed.
+// A reset that's stuck can't pass unnoticed.
 pub proof fn shown_counts_are_right(
   all: Traces,
   key: TraceKey,
@@ -101,7 +102,7 @@ pub proof fn shown_counts_are_right(
   claim shown.unchecked_groups is some(count)
     and count == count_unchecked(sent.layout, sent.whole().rows)
 
-  // So an older trace has unchecked groups only if it has no cycles.
+  // So a trace from before summaries has unchecked groups only if it has no cycles.
   prove every group in sent.layout.groups {
     if group.unless.size == 0 { tally.count_excused(group, sent.whole().rows) == 0 }
   } by {
@@ -109,7 +110,7 @@ pub proof fn shown_counts_are_right(
   }
 }
 
-// Whether `shown` is the record's own view, with what an older record lacks.
+// Whether `shown` is the record's own view, but with the count that `unchecked_in` gives.
 pub spec fn Traces.is_view_of(self, shown: TraceView, key: TraceKey, record: Trace) -> Bool {
   own = record.view(key.1)
   shown == TraceView { ..own, unchecked_groups: shown.unchecked_groups }
@@ -117,14 +118,6 @@ pub spec fn Traces.is_view_of(self, shown: TraceView, key: TraceKey, record: Tra
       some(count) => record.outcome is some(:done) and count == @unchecked_in(key, record)
       none => record.outcome is not some(:done)
     }
-}
-
-spec fn Traces.unchecked_in(self, key: TraceKey, record: Trace) -> Int {
-  if record.cycles == 0 and record.unchecked_groups == 0 and @layouts.row(key) is some(of) {
-    of.groups.size
-  } else {
-    record.unchecked_groups
-  }
 }
 
 // ## Keeping traces apart
@@ -336,83 +329,4 @@ proof fn saved_rows_are_true(all: Traces, key: TraceKey, sent: Sent, shown: Viol
 
   about all.has_row_for(shown, key, sent.layout), sent.has_violation(shown)
   claim sent.has_violation(shown)
-}
-
-// ## Counting an older trace's violations
-
-// A place in a report, whose order is by first cycle and then by group.
-spec data Place { first: Int, group: Int }
-
-spec fn Place.is_before(self, first: Int, group: Int) -> Bool {
-  @first < first or (@first == first and @group < group)
-}
-
-// Whether `next` is after `last`, and the trace has no violation between them.
-spec fn Traces.comes_next(self, key: TraceKey, last: Place, next: Place) -> Bool {
-  last.is_before(next.first, next.group) and every first: Int {
-    every group: Int {
-      if @run_at(key, first, group) is not none and last.is_before(first, group) {
-        not Place { first, group }.is_before(next.first, next.group)
-      }
-    }
-  }
-}
-
-// Whether each group's tally has just its runs up to `last`.
-spec fn have_counted(tallies: [Tally], of: Layout, rows: [List<u8>], last: Place) -> Bool {
-  tallies.size == of.groups.size and every group in 0..tallies.size {
-    has_counted(tallies[group], runs_of(of.groups[group], rows), group, last)
-  }
-}
-
-spec fn has_counted(so_far: Tally, found: [Run], group: Int, last: Place) -> Bool {
-  so_far.violations <= found.size
-    and so_far.agrees_with(found[..so_far.violations])
-    and every at in 0..found.size {
-      last.is_before(found[at].first, group) == (at >= so_far.violations)
-    }
-}
-
-proof fn counting_goes_on(
-  all: Traces,
-  key: TraceKey,
-  of: Layout,
-  rows: [List<u8>],
-  before: [Tally],
-  after: [Tally],
-  last: Place,
-  next: Place,
-  run: Run,
-) {
-  require all.has_report_of(key, of, rows), have_counted(before, of, rows, last)
-  require all.comes_next(key, last, next), 0 <= next.group < before.size, next.first == run.first
-  require runs_of(of.groups[next.group], rows).has(run)
-  require after.size == before.size, after[next.group].adds_run_to(before[next.group], run)
-  require every group in 0..after.size { group == next.group or after[group] == before[group] }
-  claim have_counted(after, of, rows, next)
-
-  // A group's runs begin in order, so `run` is the first of its group's that's still to count.
-  prove every group in 0..after.size {
-    has_counted(after[group], runs_of(of.groups[group], rows), group, next)
-  }
-}
-
-proof fn counting_ends(
-  all: Traces,
-  key: TraceKey,
-  of: Layout,
-  rows: [List<u8>],
-  tallies: [Tally],
-  last: Place,
-) {
-  require all.has_report_of(key, of, rows), have_counted(tallies, of, rows, last)
-  require every first: Int {
-    every group: Int {
-      all.run_at(key, first, group) is none or not last.is_before(first, group)
-    }
-  }
-
-  claim every group in 0..tallies.size {
-    tallies[group].agrees_with(runs_of(of.groups[group], rows))
-  }
 }
