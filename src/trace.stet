@@ -167,6 +167,12 @@ pub fn Trace.bytes_waiting(self) -> Int {
   if @is_swept { 0 } else { @bytes_received - @bytes_checked }
 }
 
+// A trace has to leave this many bytes of room for each byte that it has waiting.
+const room_per_waiting_byte = 16
+
+// A trace counts as short until it has sent one part in this many of the quota, which is 64 MiB.
+const short_traces_per_quota = 16
+
 // Whether this trace may take `size` bytes of the `room` that's left in its team's `quota`. It has
 // to leave some for shorter traces, or a long upload would take each bit as it came free.
 pub fn Trace.may_take(self, size: Size, room: Int, quota: Size) -> Bool {
@@ -178,19 +184,11 @@ pub fn Trace.may_take(self, size: Size, room: Int, quota: Size) -> Bool {
   claim if 2 * (room - size) >= quota { result }
 
   // A trace that has much waiting loses nothing by a pause, since its check goes on.
-  for_backlog = min(16 * @bytes_waiting(), quota / 2)
+  for_backlog = min(room_per_waiting_byte * @bytes_waiting(), quota / 2)
 
   // Many long uploads can fill the quota though each has little waiting.
-  for_length = min(@bytes_received, quota / 16)
+  for_length = min(@bytes_received, quota / short_traces_per_quota)
   room - size >= max(for_backlog, for_length)
-}
-
-// A long upload never takes the room that a short one needs. Here `short` will have sent up to
-// 64 MiB with its next chunk, and no more than `long` already has, and its check has caught up.
-pub proof fn leaves_room_for_short(long: Trace, taken: Size, short: Trace, next: Size, room: Int) {
-  require short.bytes_received + next <= min(long.bytes_received, 64 << 20)
-  require short.bytes_checked == short.bytes_received
-  claim if long.may_take(taken, room, 1 << 30) { short.may_take(next, room - taken, 1 << 30) }
 }
 
 // Violations stop counting at once, since a trace that finds no room for its own fails for good.

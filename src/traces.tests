@@ -23,8 +23,8 @@ fn Traces.add_uploaded(edit self, at: TraceKey, chunk: Str) {
   expect @traces.update(at, row => row.finish_upload(1))
 }
 
-fn Traces.check_all(edit self, at: TraceKey, team_quota: Int = max_violations_per_team) {
-  while @next_turn(at, team_quota) is some(turn) { @save_turn(at, turn.from, turn.check()) }
+fn Traces.check_all(edit self, at: TraceKey, violation_quota: Int = max_violations_per_team) {
+  while @next_turn(at, violation_quota) is some(turn) { @save_turn(at, turn.from, turn.check()) }
 }
 
 fn Traces.mark_deleted(edit self, at: TraceKey) { expect @traces.update(at, row => row.delete()) }

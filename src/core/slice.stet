@@ -8,6 +8,7 @@ import ./lines { Lines }
 const max_steps = 4_000_000
 const max_new_violations = 2_000
 
+// Claims spell this number out on purpose, so that a mistake here fails their proofs.
 const max_violations_per_trace = 1_000_000
 
 // Why a trace gets no report.

@@ -15,13 +15,19 @@ pub fn Turn.check(self) -> Slice {
     if @is_part_of(sent) { sent.leads_to(result, @from) }
   }
 
+  // This spells out a trace's limit on purpose, as the claims in slice.stet do.
   claim (result.problem is some(:team_full)) == (@room < result.checker.violations <= 1_000_000)
 
   slice.check_slice(@layout, @checker, @input, @room)
 }
 
-// Returns none if there's nothing to check.
-pub fn Traces.next_turn(self, key: TraceKey, team_quota: Int = max_violations_per_team) -> Turn? {
+// Returns none if there's nothing to check. Only tests pass `violation_quota`, to fill a team with
+// a few violations.
+pub fn Traces.next_turn(
+  self,
+  key: TraceKey,
+  violation_quota: Int = max_violations_per_team,
+) -> Turn? {
   claim (result is not none) == (@traces.row(key) is some(record) and record.needs_checking())
   claim every sent: Sent {
     if result is some(turn) and @stands_for(key, sent) { turn.is_part_of(sent) }
@@ -30,14 +36,12 @@ pub fn Traces.next_turn(self, key: TraceKey, team_quota: Int = max_violations_pe
   current = try @traces.get(key)
   if not current.needs_checking() { return none }
 
-  // A team has one turn at a time, so nothing else can take this room meanwhile.
-  unused = team_quota - @team_total(key.0, row => row.violations_kept())
   Turn {
     from: current.bytes_checked,
     input: @next_input(key, current),
     layout: @layout_of(key),
     checker: @checkers.get(key) else panic("a trace has a checker until its check ends"),
-    room: current.violations + unused,
+    room: @room_for_violations(key.0, current, violation_quota),
   }
 }
 
@@ -72,7 +76,7 @@ pub fn Traces.save_turn(edit self, key: TraceKey, from: Size, checked: Slice) {
   }
 
   // A check that ends here is blamed on the design exactly when the trace has too many of its own,
-  // and on its team only if that's what the turn found.
+  // and on its team only if that's what the turn found. The limit is spelled out here too.
   claim if (old @traces).row(key) is some(earlier) and @traces.row(key) is some(later) {
     if earlier.outcome is none and later.outcome is some(outcome) {
       (outcome is :failed(:too_many_violations)) == (later.violations > 1_000_000)

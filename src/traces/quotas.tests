@@ -36,7 +36,7 @@ test "a team's quota of violations counts only its own traces that have a report
     ("other team", "two", "0\n1\n0\n", :done),
   ] {
     all.add_uploaded((team, id), chunk)
-    all.check_all((team, id), team_quota: 3)
+    all.check_all((team, id), violation_quota: 3)
     expect all.traces.get((team, id))?.outcome == expected
   }
 
@@ -45,9 +45,9 @@ test "a team's quota of violations counts only its own traces that have a report
 }
 
 // Checks a new trace, and returns its problem, or else its status.
-fn Traces.ending_of(edit self, id: Str, chunk: Str, team_quota: Int = 500) -> Text {
+fn Traces.ending_of(edit self, id: Str, chunk: Str, violation_quota: Int = 500) -> Text {
   @add_uploaded(("team", id), chunk)
-  @check_all(("team", id), team_quota)
+  @check_all(("team", id), violation_quota)
   shown = @show_to_engineer(fake_engineer("team"), id)
   shown.problem?.name else shown.status.name
 }
@@ -59,7 +59,7 @@ test "a trace that finds no room in its team fails as team_full, and deleting on
     abandoned: TraceKey = ("team", "{number}")
     all.add_empty(abandoned)
     all.append(abandoned, Chunk(ten))
-    all.check_all(abandoned, team_quota: 500)
+    all.check_all(abandoned, violation_quota: 500)
   }
 
   expect all.ending_of("first", "0\n") == "team_full"
@@ -97,24 +97,24 @@ test "a failed trace's problem is true of it" (drawn: List<DrawnTrace>, quota: F
 test "a team's unchecked bytes are limited, until its checks catch up" {
   var all = Traces()
   for at in [key, other, ("other team", "trace")] { all.add_empty(at) }
-  all.append(key, Chunk("1\n1\n"), team_quota: 6)
-  all.append(other, Chunk("1\n"), team_quota: 6)
-  expect all.append(other, Chunk("1"), team_quota: 6) fails error.Error { status: 429, .. }
-  all.append(("other team", "trace"), Chunk("1\n"), team_quota: 6)
+  all.append(key, Chunk("1\n1\n"), byte_quota: 6)
+  all.append(other, Chunk("1\n"), byte_quota: 6)
+  expect all.append(other, Chunk("1"), byte_quota: 6) fails error.Error { status: 429, .. }
+  all.append(("other team", "trace"), Chunk("1\n"), byte_quota: 6)
 
   all.check_all(key)
-  all.append(other, Chunk("1"), team_quota: 6)
+  all.append(other, Chunk("1"), byte_quota: 6)
 }
 
 test "the bytes of a deleted trace count against the team's limit until they're removed" {
   var all = Traces()
   for at in [key, other] { all.add_empty(at) }
-  all.append(key, Chunk("1\n1\n1\n"), team_quota: 6)
+  all.append(key, Chunk("1\n1\n1\n"), byte_quota: 6)
   all.mark_deleted(key)
-  expect all.append(other, Chunk("1"), team_quota: 6) fails error.Error { status: 429, .. }
+  expect all.append(other, Chunk("1"), byte_quota: 6) fails error.Error { status: 429, .. }
 
   all.sweep_all()
-  all.append(other, Chunk("1\n1\n1\n"), team_quota: 6)
+  all.append(other, Chunk("1\n1\n1\n"), byte_quota: 6)
 }
 
 type Slot = Int where 0 <= it <= 2
@@ -130,7 +130,7 @@ test "whatever becomes of its traces, a team stores no more bytes than its limit
     match step {
       :send_good(slot) | :send_bad(slot) => if all.traces.get(keys[slot])?.is_discarded() == false {
         chunk = Chunk(if step is :send_good(_) { "1\n" } else { "x\n" })
-        all.append(keys[slot], chunk, team_quota: 4) catch error.Error { status: 429, .. } {
+        all.append(keys[slot], chunk, byte_quota: 4) catch error.Error { status: 429, .. } {
           // Turns that are still to come will make room.
           expect not all.waiting_in("team").is_empty()
         }

@@ -36,15 +36,7 @@ pub fn Traces.open(edit self, edit tx: Tx, rig: Rig, name: Str, layout: Layout) 
     every id: Text { @traces.row((rig.team, id))?.is_deleted != true }
   }
 
-  if @traces.count_under(rig.team) >= max_traces_per_team {
-    // A deleted trace holds its place until it's swept, or a team could pile them up in memory.
-    if @waiting_in(rig.team).any(key => @traces.get(key)?.is_deleted == true) {
-      fail error.new(429, "A deleted trace is being removed. Try again later.", code: "busy")
-    }
-
-    fail error.conflict("A team can keep {max_traces_per_team} traces.", code: "too_many_traces")
-  }
-
+  @require_room_for_trace(rig.team)
   id = tx.new_id()
   opened = Trace(name, rig.id, rig.name, tx.now)
   @traces.insert((rig.team, id), opened)
@@ -91,11 +83,12 @@ pub fn Traces.add_chunk(edit self, rig: Rig, id: Str, number: Size, chunk: Chunk
   @show_to_rig(rig, id)
 }
 
+// Only tests pass `byte_quota`, to fill a team with a few bytes.
 fn Traces.append(
   edit self,
   key: TraceKey,
   chunk: Chunk,
-  team_quota: Int = max_waiting_bytes_per_team,
+  byte_quota: Int = max_waiting_bytes_per_team,
 ) {
   claim @differs_only_in(old self, key)
   claim every sent: Sent {
@@ -106,11 +99,7 @@ fn Traces.append(
 
   (team, id) = key
   var uploading = @find(team, id)
-  room = team_quota - @team_total(team, row => row.bytes_waiting())
-  if not uploading.may_take(chunk.bytes.size, room, team_quota) {
-    fail error.new(429, "The team's checks are behind. Send it again later.", code: "backlog_full")
-  }
-
+  @require_room_for_chunk(team, uploading, chunk.bytes.size, byte_quota)
   @chunk_hashes.insert((team, id, uploading.chunks), chunk.hash)
   @save_pieces(key, uploading.bytes_received, chunk.bytes)
   uploading.add_chunk(chunk.bytes.size)
