@@ -33,16 +33,8 @@ fn sign_in(request: http.SignInRequest) -> auth.SignIn<Text> {
   members.identify_caller(request, database.members())
 }
 
-// The library gives 503 to a request that has waited too long to start, as when very many large
-// bodies come at once. But a rig that's uploading is told to try again only after a 429.
 fn respond_to_failure(request: http.Request, failure: error.Error) -> http.Response {
-  if failure.status == 503
-      and failure.cause is :request_check
-      and uploads.takes_large_body(request) {
-    return http.coded_errors(request, error.new(429, "The server is busy.", code: "busy"))
-  }
-
-  http.coded_errors(request, failure)
+  http.coded_errors(request, uploads.busy_refusal(request, failure) else failure)
 }
 
 fn main() {

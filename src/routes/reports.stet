@@ -32,6 +32,8 @@ pub fn add_routes(edit router: http.Router<Text>) {
 }
 
 type PageSize = Int where 1 <= it <= 1_000
+
+// A new field has to go in `violation_options` too, or the violations will refuse it.
 data Paging is http.Query { from: Text = "", limit: PageSize = 100 }
 
 data TraceList { traces: List<TraceView>, next: Text? }
@@ -58,7 +60,8 @@ fn delete(caller: SignedIn<Text>, request: Request, team: Str, id: Str) -> Respo
   })
 }
 
-// An option that's empty is a mistake, and isn't taken as left out.
+// An option that's empty is a mistake, and isn't taken as left out. A new field has to go in
+// `violation_options` too, or it will be refused.
 data FilterQuery { start_cycle: Nat?, end_cycle: Nat?, group: Text? }
 FilterQuery is http.Query { null_is_none = false }
 
@@ -77,13 +80,14 @@ fn FilterQuery.filter(self) -> Filter {
 // A number that's too large for an Int is past the end of every trace, and so is the largest Int.
 fn to_cycle(number: Nat) -> Int { number.to_integer().to_int() else Int.max_value() }
 
-const list_options = ["start_cycle", "end_cycle", "group", "limit", "from"]
+// The fields of `FilterQuery` and `Paging`. A name that's here and in neither would be ignored.
+const violation_options = ["start_cycle", "end_cycle", "group", "limit", "from"]
 
 // A query's record skips the names that it doesn't have, so a misspelled option would give the
 // whole list.
 fn refuse_unknown_options(request: Request) {
   query = request.target().cut('?').1 else return
-  if url.parse_query(query).first_where(option => not list_options.has(option.name))
+  if url.parse_query(query).first_where(option => not violation_options.has(option.name))
       is some(unknown) {
     refusal = error.bad_request("There's no such option.", code: "unknown_option")
     fail error.with_field(refusal, unknown.name)

@@ -10,24 +10,29 @@ import ../state { database }
 import ../trace { TraceView }
 import ../traces { Chunk }
 
+// The two routes that take a large body.
+const layout_route = "POST /traces"
+const chunk_route = "PUT /traces/:id/chunks/:number"
+
 const max_layout_bytes = 4 << 20
 const max_chunk_bytes = 16 << 20
-const max_wait = 20s
 
 const max_small_layout_bytes = 64 << 10
-const max_shared_layout_bytes = 16 << 20
+const max_layout_bytes_of_all_teams = 16 << 20
 
-// This comes after `max_wait`, and has to leave time to save within a request's 30 seconds.
-const max_shared_wait = 5s
+// A layout or a chunk waits behind its own team's others, and a layout then waits behind all teams'
+// layouts. Together these have to leave time to save within a request's 30 seconds.
+const max_wait_behind_own_team = 20s
+const max_wait_behind_all_teams = 5s
 
 pub fn add_routes(edit router: http.Router<Text>) {
   router.with(http.Options { caller_kinds: ["team_key"] }, rigs => {
     rigs.with(http.Options { max_body: max_layout_bytes, cpu: 2s }, group => {
-      group.write("POST /traces", open)
+      group.write(layout_route, open)
     })
 
     rigs.with(http.Options { max_body: max_chunk_bytes, cpu: 2s }, group => {
-      group.write("PUT /traces/:id/chunks/:number", put_chunk)
+      group.write(chunk_route, put_chunk)
     })
 
     rigs.write("POST /traces/:id/finish", finish)
@@ -35,8 +40,15 @@ pub fn add_routes(edit router: http.Router<Text>) {
   })
 }
 
-pub fn takes_large_body(request: Request) -> Bool {
-  request.route() is "/traces" | "/traces/:id/chunks/:number"
+// The library gives 503 to a request that has waited too long to start, as when very many large
+// bodies come at once. A rig is told that the server is busy by a 429, so this returns one for a
+// layout or a chunk, and none for any other failure.
+pub fn busy_refusal(request: Request, failure: error.Error) -> error.Error? {
+  if failure.status != 503 or failure.cause is not :request_check { return none }
+
+  route = "{request.method} {request.route()}"
+  if route != layout_route and route != chunk_route { return none }
+  error.new(429, "The server is busy.", code: "busy")
 }
 
 data NewTrace is Json {
@@ -71,10 +83,17 @@ fn with_room_for_layout(
   open_it: fn() -> Response fails error.Error,
 ) -> Response {
   kind = if size <= max_small_layout_bytes { "small layouts" } else { "large layouts" }
-  slots.run_when_free_by_size("layouts of {team}", size, max_layout_bytes, max_wait, () => {
-    slots.run_when_free_by_size(kind, size, max_shared_layout_bytes, max_shared_wait, open_it)
-      else fail error.new(429, "The server is opening too many traces at once.", code: "busy")
-  }) else fail error.new(429, "The team is opening too many traces at once.", code: "busy")
+  slots.run_when_free_by_size(
+    "layouts of {team}",
+    size,
+    max_layout_bytes,
+    max_wait_behind_own_team,
+    () => {
+      slots.run_when_free_by_size(
+        kind, size, max_layout_bytes_of_all_teams, max_wait_behind_all_teams, open_it,
+      ) else fail error.new(429, "The server is opening too many traces at once.", code: "busy")
+    },
+  ) else fail error.new(429, "The team is opening too many traces at once.", code: "busy")
 }
 
 fn refusal(mistake: Mistake) -> error.Error {
@@ -107,7 +126,7 @@ fn put_chunk(
   refuse_if_encoded(request)
 
   // Every other change waits while a chunk is saved, so a team saves only one at a time.
-  slots.run_when_free("chunks of {team}", () => 1, max_wait, () => {
+  slots.run_when_free("chunks of {team}", () => 1, max_wait_behind_own_team, () => {
     chunk = Chunk(body.bytes)
     database.write(request, caller, (state, tx) => {
       http.json_of(200, state.traces.add_chunk(access.rig(tx.members, caller), id, number, chunk))
