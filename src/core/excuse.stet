@@ -11,7 +11,7 @@ pub spec fn Condition.is_met(self, row: [u8]) -> Bool {
   row.get(@signal) == some(if @level is :high { '1' } else { '0' })
 }
 
-// The rule itself, in the ticket's words.
+// The rule itself: a condition excuses each cycle on which it's met, and the `settle` cycles after.
 pub spec fn is_excused(conditions: [Condition], rows: [List<u8>], cycle: Int) -> Bool {
   opaque
 

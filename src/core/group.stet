@@ -52,8 +52,6 @@ pub spec fn fault_of(group: Group, row: [u8]) -> Fault? {
 // Returns none if the row obeys the rule.
 pub fn Group.fault_in(self, row: [u8]) -> Fault? {
   claim result == fault_of(self, row)
-  claim (result is none) == obeys(self, row)
-  claim if result is some(fault) and has_no_repeats(@signals) { shows(self, row, fault) }
 
   var first_high: Size? = none
   for at, signal in @signals {

@@ -84,58 +84,6 @@ pub spec fn is_report(group: Group, faults: [Fault?], runs: [Run]) -> Bool {
     }
 }
 
-// ## Why adding cycles one at a time gives it
-
-pub proof fn starts_right(group: Group) { claim is_report(group, [], []) }
-
-pub proof fn stays_right_if_obeyed(group: Group, faults: [Fault?], runs: [Run]) {
-  require is_report(group, faults, runs)
-  claim is_report(group, faults + [none], runs)
-}
-
-pub proof fn stays_right_if_broken(
-  group: Group,
-  faults: [Fault?],
-  runs: [Run],
-  cycle: Size,
-  fault: Fault,
-) {
-  require is_report(group, faults, runs), cycle == faults.size
-  claim is_report(group, faults + [some(fault)], with_fault(runs, group, cycle, fault))
-}
-
-// A check that's resumed needs only the last run, so the earlier ones can be put away.
-pub proof fn only_last_run_matters(
-  group: Group,
-  saved: [Run],
-  kept: [Run],
-  cycle: Size,
-  fault: Fault,
-) {
-  require kept.size > 0
-  claim with_fault(saved + kept, group, cycle, fault)
-    == saved + with_fault(kept, group, cycle, fault)
-}
-
-// A trace has only one right report, so there's no room for its chunks to make a difference.
-pub proof fn report_is_unique(group: Group, faults: [Fault?], one: [Run], other: [Run], run: Run) {
-  require is_report(group, faults, one), is_report(group, faults, other), one.has(run)
-  claim other.has(run)
-}
-
-// No breaking cycle is missed or reported twice, and no good cycle is blamed.
-pub proof fn blames_each_cycle_once(group: Group, faults: [Fault?], runs: [Run], cycle: Size) {
-  require is_report(group, faults, runs), cycle < faults.size
-  claim (faults[cycle] is not none) == runs.any(run => run.first <= cycle <= run.last)
-  claim every i in 0..runs.size {
-    every j in 0..runs.size {
-      if runs[i].first <= cycle <= runs[i].last and runs[j].first <= cycle <= runs[j].last {
-        i == j
-      }
-    }
-  }
-}
-
 // ## The report of a trace's rows
 
 // A cycle's number is a Size.
@@ -172,6 +120,10 @@ pub spec fn with_row(runs: [Run], group: Group, cycle: Size, row: [u8]) -> [Run]
   if fault_of(group, row) is some(fault) { with_fault(runs, group, cycle, fault) } else { runs }
 }
 
+// ## Results
+// Each of these is proved for its own sake, so it stays even if no other proof calls it.
+
+// Adding cycles one at a time gives a right report.
 pub proof fn runs_of_is_report(group: Group, rows: [List<u8>]) {
   require rows.size <= max_cycles
   claim is_report(group, faults_of(group, rows), runs_of(group, rows))
@@ -191,6 +143,12 @@ pub proof fn runs_of_is_report(group: Group, rows: [List<u8>]) {
       stays_right_if_obeyed(group, faults, before)
     }
   }
+}
+
+// A trace has only one right report, so there's no room for its chunks to make a difference.
+pub proof fn report_is_unique(group: Group, faults: [Fault?], one: [Run], other: [Run], run: Run) {
+  require is_report(group, faults, one), is_report(group, faults, other), one.has(run)
+  claim other.has(run)
 }
 
 // What an engineer who opens the waveform at a reported run will find. This is said of the bits
@@ -220,7 +178,7 @@ pub proof fn run_is_in_waveform(group: Group, rows: [List<u8>], run: Run) {
   runs_of_is_report(group, rows)
 }
 
-// A broken cycle never goes unreported, and a good or an excused one is never blamed.
+// A broken cycle is never missed or reported twice, and a good or an excused one is never blamed.
 pub proof fn cycle_is_reported_once(group: Group, rows: [List<u8>], cycle: Size) {
   require cycle < rows.size <= max_cycles
 
@@ -234,13 +192,38 @@ pub proof fn cycle_is_reported_once(group: Group, rows: [List<u8>], cycle: Size)
   runs_of_is_report(group, rows)
 }
 
-// ## Keeping only the end of a report
+// ## Steps toward those results
+
+proof fn stays_right_if_obeyed(group: Group, faults: [Fault?], runs: [Run]) {
+  require is_report(group, faults, runs)
+  claim is_report(group, faults + [none], runs)
+}
+
+proof fn stays_right_if_broken(
+  group: Group,
+  faults: [Fault?],
+  runs: [Run],
+  cycle: Size,
+  fault: Fault,
+) {
+  require is_report(group, faults, runs), cycle == faults.size
+  claim is_report(group, faults + [some(fault)], with_fault(runs, group, cycle, fault))
+}
+
+// ## Steps for a check that keeps only the end of a report
 
 // Whether `kept` is the end of `all`, with its last run, and each run before that is in `saved`.
 pub spec fn is_end_of(kept: [Run], all: [Run], saved: [Run]) -> Bool {
   min(1, all.size) <= kept.size <= all.size
     and kept == all[all.size - kept.size..]
     and every run in all[..all.size - kept.size] { saved.has(run) }
+}
+
+// A check that's resumed needs only the last run, so the earlier ones can be put away.
+proof fn only_last_run_matters(group: Group, saved: [Run], kept: [Run], cycle: Size, fault: Fault) {
+  require kept.size > 0
+  claim with_fault(saved + kept, group, cycle, fault)
+    == saved + with_fault(kept, group, cycle, fault)
 }
 
 pub proof fn row_keeps_end(group: Group, rows: [List<u8>], row: [u8], kept: [Run], saved: [Run]) {
@@ -256,6 +239,8 @@ pub proof fn row_keeps_end(group: Group, rows: [List<u8>], row: [u8], kept: [Run
     only_last_run_matters(group, all[..all.size - kept.size], kept, rows.size, fault)
   }
 }
+
+// ## Steps for saving a report
 
 // Runs are saved by their first cycle, so a run that has grown takes the place of its older self.
 pub proof fn firsts_are_distinct(group: Group, rows: [List<u8>], one: Run, other: Run) {

@@ -77,7 +77,7 @@ pub fn check_slice(layout: Layout, take checker: Checker, input: Input, room: In
 
 // Returns how many bytes it read.
 fn read_lines(layout: Layout, edit checker: Checker, bytes: [u8], max_violations: Int) -> Size {
-  // A slice always makes progress, so every check ends.
+  // A slice always makes progress.
   claim if succeeds { min(1, bytes.size) <= result <= bytes.size }
   claim every history: History {
     if (old checker).has_checked(layout, history) {
