@@ -75,25 +75,25 @@ fn open(
 }
 
 // Once it's read, a layout takes many times its size until it's saved. So a team's layouts share
-// the room for one of the largest, and all teams' share the room for a few. Small ones have that
-// much again, so that they never wait behind other teams' large ones.
+// the room for one of the largest.
 fn with_room_for_layout(
   team: Str,
   size: Size,
   open_it: fn() -> Response fails error.Error,
 ) -> Response {
+  own = "layouts of {team}"
+  slots.run_when_free_by_size(own, size, max_layout_bytes, max_wait_behind_own_team, () => {
+    with_room_among_all_teams(size, open_it)
+  }) else fail error.new(429, "The team is opening too many traces at once.", code: "busy")
+}
+
+// All teams' layouts share the room for a few of the largest. Small ones have that much again, so
+// that they never wait behind other teams' large ones.
+fn with_room_among_all_teams(size: Size, open_it: fn() -> Response fails error.Error) -> Response {
   kind = if size <= max_small_layout_bytes { "small layouts" } else { "large layouts" }
-  slots.run_when_free_by_size(
-    "layouts of {team}",
-    size,
-    max_layout_bytes,
-    max_wait_behind_own_team,
-    () => {
-      slots.run_when_free_by_size(
-        kind, size, max_layout_bytes_of_all_teams, max_wait_behind_all_teams, open_it,
-      ) else fail error.new(429, "The server is opening too many traces at once.", code: "busy")
-    },
-  ) else fail error.new(429, "The team is opening too many traces at once.", code: "busy")
+  room = max_layout_bytes_of_all_teams
+  slots.run_when_free_by_size(kind, size, room, max_wait_behind_all_teams, open_it)
+    else fail error.new(429, "The server is opening too many traces at once.", code: "busy")
 }
 
 fn refusal(mistake: Mistake) -> error.Error {
