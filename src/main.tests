@@ -1,6 +1,5 @@
 // These tests run the real server on a simulated network, disk and clock.
 import codec
-import csv
 import json
 import sim { FaultKind }
 import tasks
@@ -13,94 +12,17 @@ import server/scenarios {
 import server/two_worlds
 import ./group_view { GroupView }
 import ./model { DrawnOptions, Options, Sample }
-import ./violation_view { ViolationView }
+import ./scenes/examples {
+  abc, example, groups, in_reset, new_trace, reset_signals, state_unless, unless_field,
+}
+import ./scenes/steps {
+  Bench, check_lines, check_state, finish, named, open_sample, open_trace, outcome, put_chunk,
+  report_forms, set_up_bench, sheet_row, sign_up, upload,
+}
 
 with scenarios
 
 fn with_server(scene: fn()) { scenarios.run(main, scene) }
-
-fn sign_up(name: Str) -> TestClient {
-  as_user(name).with_login(anonymous().post("/join", "name={name}&password={name}+password", :form))
-}
-
-fn named(name: Str) -> Text { json.object().put("name", name).finish() }
-
-// `path` is where the team's routes are.
-data Bench { engineer: TestClient, path: Text }
-
-fn set_up_bench(name: Str) -> Bench {
-  engineer = sign_up(name)
-  path = "/teams/{engineer.post("/teams", named("{name} team")).text_at("id")}"
-  Bench { engineer, path }
-}
-
-// Returns the new engineer, and the path that removes them.
-fn Bench.add_engineer(self, name: Str) -> (TestClient, Text) {
-  client = sign_up(name)
-  id = @engineer.post("{@path}/engineers", named(name)).text_at("id")
-  (client, "{@path}/engineers/{id}")
-}
-
-// Returns the new rig, and the path that revokes its key.
-fn Bench.add_rig(self, name: Str) -> (TestClient, Text) {
-  reply = @engineer.post("{@path}/rigs", named(name))
-  (as_user(name).with_login(reply, token_at: "key"), "{@path}/rigs/{reply.text_at("id")}")
-}
-
-const groups = `
-  [{"name":"state","rule":"one_hot","signals":["idle","run","halt"]},
-   {"name":"grant","rule":"mutex","signals":["gnt0","gnt1"]}]
-  `
-
-const signals = `["idle","run","halt","gnt0","gnt1"]`
-
-fn new_trace(
-  name: Str,
-  signal_list: Str = signals,
-  group_list: Str = groups,
-  unless: Str = "",
-) -> Text {
-  rest = "\"signals\":{signal_list},\"groups\":{group_list}{unless_field(unless)}"
-  "\{\"name\":{json.quote(name)},{rest}}"
-}
-
-// The field is left out if `list` is "".
-fn unless_field(list: Str) -> Text {
-  if list == "" { "" } else { ",\"unless\":{list}" }
-}
-
-// Returns the trace's path for the rig. For an engineer, it goes after the team's.
-fn open_trace(
-  rig: TestClient,
-  signal_list: Str = signals,
-  group_list: Str = groups,
-  unless: Str = "",
-) -> Text {
-  reply = rig.post("/traces", new_trace("{rig.name} trace", signal_list, group_list, unless))
-  "/traces/{reply.text_at("id")}"
-}
-
-fn put_chunk(rig: TestClient, path: Str, number: Int, chunk: Str) -> Reply {
-  rig.put("{path}/chunks/{number}", chunk, :text)
-}
-
-fn finish(rig: TestClient, path: Str, chunks: Int) -> Reply {
-  rig.post("{path}/finish", json.object().put("chunks", chunks).finish())
-}
-
-// Uploads a whole trace, and returns its path.
-fn upload(rig: TestClient, chunks: [Str]) -> Text {
-  path = open_trace(rig)
-  for number, chunk in chunks { expect put_chunk(rig, path, number, chunk).status() == 200 }
-  expect finish(rig, path, chunks.size).status() == 202
-  path
-}
-
-// Waits for the check to end, and returns the trace as the rig then sees it.
-fn outcome(rig: TestClient, path: Str) -> Reply {
-  expect becomes_true(1m, () => rig.get(path).text_at("status") is "done" | "failed")
-  rig.get(path)
-}
 
 // ## Accounts
 
@@ -348,8 +270,6 @@ test "chunks come in order, and a retry has to be the same chunk" {
     expect rig.get(path).text_at("status") == "uploading"
   })
 }
-
-const abc = `["a","b","c"]`
 
 // The lines 100 and 010.
 const gzipped_hex = "1f8b0800000000000203333430e0323034e002003f9efd2008000000"
@@ -620,29 +540,6 @@ test "a byte-order mark makes a bad line, but the last line may end with just a 
 
 // ## Reports
 
-const report_forms = ["violations", "violations.csv", "groups", "groups.csv"]
-
-// The columns are idle, run, halt, gnt0 and gnt1.
-const example = "00000\n00011\n01111\n10011\n10010\n00000\n"
-
-const example_report = [
-  `{"group":"state","rule":"one_hot","first_cycle":0,"last_cycle":2,"witness":{"cycle":2,"kind":"both_high","signals":["run","halt"]}}`,
-  `{"group":"grant","rule":"mutex","first_cycle":1,"last_cycle":3,"witness":{"cycle":1,"kind":"both_high","signals":["gnt0","gnt1"]}}`,
-  `{"group":"state","rule":"one_hot","first_cycle":5,"last_cycle":5,"witness":{"cycle":5,"kind":"none_high","signals":["idle","run","halt"]}}`,
-]
-
-const example_summary = [
-  `{"group":"state","rule":"one_hot","verdict":"broken","violations":2,"first_broken_cycle":0,"broken_cycles":4,"good_cycles":2,"excused_cycles":0,"unless":[]}`,
-  `{"group":"grant","rule":"mutex","verdict":"broken","violations":1,"first_broken_cycle":1,"broken_cycles":3,"good_cycles":3,"excused_cycles":0,"unless":[]}`,
-]
-
-fn Bench.expect_example_report(self, rig: TestClient, path: Str) {
-  expect outcome(rig, path).int_at("violations") == 3
-  report = @engineer.get("{@path}{path}/violations")
-  expect report.json_at("violations") == "[{example_report.join(",")}]"
-  expect @engineer.get("{@path}{path}/groups").json_at("groups") == "[{example_summary.join(",")}]"
-}
-
 test "the report is the same wherever the trace is cut" {
   with_server(() => {
     bench = set_up_bench("ann")
@@ -697,12 +594,6 @@ test "there's no report while a trace is unfinished, or once it has failed" {
       expect bench.engineer.get(report).text_at("error") == "trace_failed"
     }
   })
-}
-
-fn Bench.download(self, path: Str, list: Str = "violations", query: Str = "") -> List<List<Text>> {
-  reply = @engineer.get("{@path}{path}/{list}.csv{query}")
-  expect reply.header("content-type") == "text/csv; charset=utf-8"
-  csv.rows(reply.body.strip_prefix("\u{feff}") else panic("no byte-order mark"), ',')
 }
 
 test "the spreadsheet has a header, and a row for each violation" {
@@ -796,25 +687,11 @@ test "witnesses follow their group's order, and violations that begin together t
   })
 }
 
-fn sheet_row(of: ViolationView) -> Text {
-  "{of.group}|{of.rule}|{of.first_cycle}|{of.last_cycle}|{of.witness.cycle}|{of.witness.kind}|"
-    + of.witness.signals.join(" ")
-}
-
 fn summary_row(of: GroupView) -> Text {
   first = of.first_broken_cycle.map(cycle => "{cycle}") else ""
   "{of.group},{of.rule},{of.verdict},{of.violations},{first},"
     + "{of.broken_cycles},{of.good_cycles},{of.excused_cycles},"
     + of.unless.map(each => "{each.signal}:{each.level}+{each.settle}").join(" ")
-}
-
-fn open_sample(rig: TestClient, sample: Sample) -> Text {
-  open_trace(
-    rig,
-    json.encode(sample.signals()),
-    json.encode(sample.named_groups()),
-    json.encode(sample.conditions()),
-  )
 }
 
 data DrawnChunk { size: u8, is_followed_by_restart: Bool }
@@ -897,36 +774,6 @@ test "one team's backlog doesn't hold up another's check" {
 }
 
 // ## Excuses
-
-const reset_signals = `["rst_n","a","b","c"]`
-
-fn state_unless(list: Str) -> Text {
-  `[{"name":"state","rule":"one_hot","signals":["a","b","c"]` + unless_field(list) + "}]"
-}
-
-fn in_reset(settle: Int) -> Text { `[{"signal":"rst_n","is":"low","settle":` + "{settle}}]" }
-
-// Sends `lines`, which have spaces between them, and waits for the check to end.
-fn check_lines(rig: TestClient, path: Str, lines: Str) -> Reply {
-  expect put_chunk(rig, path, 0, lines.replace(" ", "\n")).status() == 200
-  _ = finish(rig, path, 1)
-  outcome(rig, path)
-}
-
-// Checks a trace whose one group is `state`, and returns its path.
-fn check_state(rig: TestClient, unless: Str, lines: Str) -> Text {
-  path = open_trace(rig, reset_signals, state_unless(unless))
-  _ = check_lines(rig, path, lines)
-  path
-}
-
-fn Bench.violation_rows(self, path: Str) -> List<Text> {
-  @download(path)[1..].map(row => row.join(","))
-}
-
-fn Bench.summary_rows(self, path: Str) -> List<Text> {
-  @download(path, "groups")[1..].map(row => row.join(","))
-}
 
 const two_resets = "0000 0000 1000 1000 1100 1110 0110 1110 1011 1001"
 
@@ -1192,18 +1039,6 @@ fn set_up_ten_cycles() -> (Bench, Text) {
   path = open_bus_trace(rig)
   expect check_lines(rig, path, ten_cycles).text_at("status") == "done"
   (bench, path)
-}
-
-// Follows `next` to the end, and returns each page's violations as a spreadsheet's rows.
-fn Bench.pages(self, path: Str, options: Str, limit: Int) -> List<List<Text>> {
-  var pages = List<List<Text>>(), cursor = ""
-  loop {
-    reply = @engineer.get("{@path}{path}/violations?{options}&limit={limit}&from={cursor}")
-    page = json.parse(reply.body)
-    pages.push(page.at("violations").decode<List<ViolationView>>().map(sheet_row))
-    if reply.json_at("next") == "null" { return pages }
-    cursor = reply.text_at("next")
-  }
 }
 
 // The pages are full but for the last, and they and the spreadsheet have just `rows`.
