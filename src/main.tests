@@ -561,18 +561,10 @@ test "a report of many slices is paged with no violation lost or repeated" {
     // One long run of `grant` spans every slice, while `state` breaks on every other cycle.
     path = upload(rig, ["10011\n00011\n".repeat(4_500)])
     expect outcome(rig, path).int_at("violations") == 4_501
-    var cursor = "", spans = List<(Int, Int)>()
-    loop {
-      page = bench.engineer.get("{bench.path}{path}/violations?limit=1000&from={cursor}")
-      doc = json.parse(page.body)
-      for item in doc.at("violations").items() {
-        spans.push((item.at("first_cycle").int(), item.at("last_cycle").int()))
-      }
-
-      cursor = doc.at("next").opt_text() else break
-    }
-
-    expect spans == [(0, 8_999)] + List.filled_by(4_500, i => (2 * i + 1, 2 * i + 1))
+    long: List<Text> = ["grant,mutex,0,8999,0,both_high,gnt0 gnt1"]
+    odd_cycles = List.filled_by(4_500, at => 2 * at + 1)
+    short = odd_cycles.map(at => "state,one_hot,{at},{at},{at},none_high,idle run halt")
+    expect bench.pages(path, "", limit: 1_000).flat_map(page => copy page) == long + short
   })
 }
 
@@ -602,12 +594,11 @@ test "the spreadsheet has a header, and a row for each violation" {
     (rig, _) = bench.add_rig("rig")
     (broken, clean) = (upload(rig, [example]), upload(rig, ["10000\n"]))
     wait(1s)
-    expect bench.download(clean).size == 1
-    expect bench.download(broken).map(row => row.join("|")) == [
-      "group|rule|first_cycle|last_cycle|witness_cycle|witness_kind|witness_signals",
-      "state|one_hot|0|2|2|both_high|run halt",
-      "grant|mutex|1|3|1|both_high|gnt0 gnt1",
-      "state|one_hot|5|5|5|none_high|idle run halt",
+    expect bench.violation_rows(clean).is_empty()
+    expect bench.violation_rows(broken) == [
+      "state,one_hot,0,2,2,both_high,run halt",
+      "grant,mutex,1,3,1,both_high,gnt0 gnt1",
+      "state,one_hot,5,5,5,none_high,idle run halt",
     ]
   })
 }
@@ -679,10 +670,10 @@ test "witnesses follow their group's order, and violations that begin together t
 
     expect put_chunk(rig, path, 0, "1111\n0011\n0100\n1000\n").status() == 200
     expect finish(rig, path, 1).status() == 202 and outcome(rig, path).int_at("violations") == 3
-    expect bench.download(path)[1..].map(row => row.join("|")) == [
-      "z|one_hot|0|1|0|both_high|d b",
-      "y|mutex|0|0|0|both_high|c a",
-      "z|one_hot|3|3|3|none_high|d b c",
+    expect bench.violation_rows(path) == [
+      "z,one_hot,0,1,0,both_high,d b",
+      "y,mutex,0,0,0,both_high,c a",
+      "z,one_hot,3,3,3,none_high,d b c",
     ]
   })
 }
@@ -727,7 +718,7 @@ test "the JSON and the spreadsheet match the model, wherever the server restarts
     summary = bench.engineer.get("{bench.path}{path}/groups")
     expect summary.json_at("groups") == json.encode(sample.summary())
     expect bench.summary_rows(path) == sample.summary().map(summary_row)
-    expect bench.download(path)[1..].map(row => row.join("|")) == expected.map(sheet_row)
+    expect bench.violation_rows(path) == expected.map(sheet_row)
   })
 }
 
@@ -1017,11 +1008,11 @@ const ten_cycles = "10000 00000 01100 10000 10011 01011 01000 00011 00100 11000"
 
 // The violations in those cycles, which the tests call A to E.
 const lettered_rows = [
-  "state|one_hot|1|2|2|both_high|run halt",
-  "bus grant|mutex|4|5|4|both_high|gnt0 gnt1",
-  "state|one_hot|7|7|7|none_high|idle run halt",
-  "bus grant|mutex|7|7|7|both_high|gnt0 gnt1",
-  "state|one_hot|9|9|9|both_high|idle run",
+  "state,one_hot,1,2,2,both_high,run halt",
+  "bus grant,mutex,4,5,4,both_high,gnt0 gnt1",
+  "state,one_hot,7,7,7,none_high,idle run halt",
+  "bus grant,mutex,7,7,7,both_high,gnt0 gnt1",
+  "state,one_hot,9,9,9,both_high,idle run",
 ]
 
 fn rows_for(letters: Str) -> List<Text> {
@@ -1046,10 +1037,7 @@ fn Bench.expect_listed(self, path: Str, options: Str, rows: [Text], limit: Int =
   pages = @pages(path, options, limit)
   expect pages.size == max(rows.size.ceil_div(limit), 1)
   for at, page in pages { expect page == rows[at * limit..].first_items(limit) }
-
-  sheet = @download(path, query: "?{options}").map(row => row.join("|"))
-  expect sheet[0] == "group|rule|first_cycle|last_cycle|witness_cycle|witness_kind|witness_signals"
-  expect sheet[1..] == rows
+  expect @violation_rows(path, "?{options}") == rows
 }
 
 // The spreadsheet gets the same JSON error as the page, and none of a file.
@@ -1101,8 +1089,8 @@ test "a group that's stuck throughout a window is listed, however long before it
       path,
       "start_cycle=8000&end_cycle=8002",
       rows: [
-        "grant|mutex|0|8999|0|both_high|gnt0 gnt1",
-        "state|one_hot|8001|8001|8001|none_high|idle run halt",
+        "grant,mutex,0,8999,0,both_high,gnt0 gnt1",
+        "state,one_hot,8001,8001,8001,none_high,idle run halt",
       ],
       limit: 1,
     )
@@ -1188,7 +1176,7 @@ test "a group is found by exactly its name, whatever is in it" {
     _ = check_lines(rig, path, "0")
     for name in names {
       expect bench.pages(path, "group={name.percent_encode()}", limit: 100)
-        == [["{name}|one_hot|0|0|0|none_high|s"]]
+        == [["{name},one_hot,0,0,0,none_high,s"]]
     }
   })
 }
@@ -1223,11 +1211,10 @@ test "a misspelled option is refused, even before there's a report" {
       }
     }
 
-    last: List<Text> = ["state|one_hot|3|3|3|both_high|a b"]
+    last: List<Text> = ["state,one_hot,3,3,3,both_high,a b"]
     expect bench.pages(done, "start_cycle=3", limit: 5) == [last]
     for paging in ["limit=5", "limit=0&from=x"] {
-      sheet = bench.download(done, query: "?start_cycle=3&{paging}")
-      expect sheet[1..].map(row => row.join("|")) == last
+      expect bench.violation_rows(done, "?start_cycle=3&{paging}") == last
     }
 
     for other in ["", "/groups", "/groups.csv"] {

@@ -23,8 +23,23 @@ fn Traces.add_uploaded(edit self, at: TraceKey, chunk: Str) {
   expect @traces.update(at, row => row.finish_upload(1))
 }
 
+// Checks all that's waiting, and returns how many turns that took.
+fn Traces.take_turns(
+  edit self,
+  at: TraceKey,
+  violation_quota: Int = max_violations_per_team,
+) -> Int {
+  var turns = 0
+  while @next_turn(at, violation_quota) is some(turn) {
+    @save_turn(at, turn.from, turn.check())
+    turns += 1
+  }
+
+  turns
+}
+
 fn Traces.check_all(edit self, at: TraceKey, violation_quota: Int = max_violations_per_team) {
-  while @next_turn(at, violation_quota) is some(turn) { @save_turn(at, turn.from, turn.check()) }
+  _ = @take_turns(at, violation_quota)
 }
 
 fn Traces.mark_deleted(edit self, at: TraceKey) { expect @traces.update(at, row => row.delete()) }

@@ -101,6 +101,7 @@ pub fn check_state(rig: TestClient, unless: Str, lines: Str) -> Text {
 
 pub const report_forms = ["violations", "violations.csv", "groups", "groups.csv"]
 
+// Returns a spreadsheet's cells, with its header first.
 pub fn Bench.download(
   self,
   path: Str,
@@ -112,12 +113,20 @@ pub fn Bench.download(
   csv.rows(reply.body.strip_prefix("\u{feff}") else panic("no byte-order mark"), ',')
 }
 
-pub fn Bench.violation_rows(self, path: Str) -> List<Text> {
-  @download(path)[1..].map(row => row.join(","))
+// Tests write a row as the file does, with commas. If a cell has one, compare the cells instead.
+fn as_row(cells: [Text]) -> Text {
+  expect cells.all(cell => not cell.has(','))
+  cells.join(",")
+}
+
+pub fn Bench.violation_rows(self, path: Str, query: Str = "") -> List<Text> {
+  rows = @download(path, "violations", query).map(cells => as_row(cells))
+  expect rows[0] == "group,rule,first_cycle,last_cycle,witness_cycle,witness_kind,witness_signals"
+  rows[1..]
 }
 
 pub fn Bench.summary_rows(self, path: Str) -> List<Text> {
-  @download(path, "groups")[1..].map(row => row.join(","))
+  @download(path, "groups")[1..].map(cells => as_row(cells))
 }
 
 // Follows `next` to the end, and returns each page's violations as a spreadsheet's rows.
@@ -133,7 +142,7 @@ pub fn Bench.pages(self, path: Str, options: Str, limit: Int) -> List<List<Text>
 }
 
 pub fn sheet_row(of: ViolationView) -> Text {
-  "{of.group}|{of.rule}|{of.first_cycle}|{of.last_cycle}|{of.witness.cycle}|{of.witness.kind}|"
+  "{of.group},{of.rule},{of.first_cycle},{of.last_cycle},{of.witness.cycle},{of.witness.kind},"
     + of.witness.signals.join(" ")
 }
 

@@ -26,21 +26,11 @@ test "a chunk of several pieces is checked whole, though a piece ends inside a l
 }
 
 // Other teams take their turns between a trace's own, so each extra one is a wait for them.
-fn Traces.count_turns(edit self, at: TraceKey) -> Int {
-  var turns = 0
-  while @next_turn(at) is some(turn) {
-    @save_turn(at, turn.from, turn.check())
-    turns += 1
-  }
-
-  turns
-}
-
 test "a short trace that was sent a line at a time is checked in one turn" {
   var all = Traces()
   all.add_empty(key)
   for _ in 0..1_000 { all.append(key, Chunk("1\n")) }
-  expect all.count_turns(key) == 1
+  expect all.take_turns(key) == 1
   expect all.traces.get(key)?.cycles == 1_000 and all.pieces.size() == 0
 }
 
@@ -62,6 +52,6 @@ test "however a small trace was cut, one turn checks all that's waiting" (
   for step in steps { upload.take_step(edit all, step) }
   upload.send(edit all, upload.text.size)
 
-  expect all.count_turns(("team", upload.id)) <= 1
+  expect all.take_turns(("team", upload.id)) <= 1
   expect all.pieces.size() == 0
 }
