@@ -17,12 +17,12 @@ import ./scenes/examples {
 }
 import ./scenes/steps {
   Bench, check_lines, check_state, finish, named, open_sample, open_trace, outcome, put_chunk,
-  report_forms, set_up_bench, sheet_row, sign_up, upload,
+  report_forms, set_up_bench, sheet_row, sign_up, upload, with_bench,
 }
 
 with scenarios
 
-fn with_server(scene: fn()) { scenarios.run(main, scene) }
+pub fn with_server(scene: fn()) { scenarios.run(main, scene) }
 
 // ## Accounts
 
@@ -211,9 +211,7 @@ test "a chunk that's still on its way when its rig is revoked isn't taken" {
 }
 
 test "opening a trace again with the same idempotency key opens no other, even after a restart" {
-  with_server(() => {
-    bench = set_up_bench("ann")
-    (rig, _) = bench.add_rig("rig")
+  with_bench((bench, rig) => {
     retrying = rig.with_header("idempotency-key", "bench-3-run-0001")
     body = new_trace("t", abc, state_unless(""))
     first = retrying.post("/traces", body)
@@ -228,9 +226,7 @@ test "opening a trace again with the same idempotency key opens no other, even a
 }
 
 test "a team's traces are listed in pages, newest first" {
-  with_server(() => {
-    bench = set_up_bench("ann")
-    (rig, _) = bench.add_rig("rig")
+  with_bench((bench, rig) => {
     for name in ["a", "b", "c"] { expect rig.post("/traces", new_trace(name)).status() == 201 }
 
     first = bench.engineer.get("{bench.path}/traces?limit=2")
@@ -241,8 +237,7 @@ test "a team's traces are listed in pages, newest first" {
 }
 
 test "a mistake in the signals or the groups is refused, with where it is" {
-  with_server(() => {
-    (rig, _) = set_up_bench("ann").add_rig("rig")
+  with_bench((_, rig) => {
     for (signal_list, group_list, field) in [
       (`["a","a"]`, `[{"name":"g","rule":"mutex","signals":["a"]}]`, "signals[1]"),
       (`["a"]`, `[{"name":"g","rule":"mutex","signals":["b"]}]`, "groups[0].signals[0]"),
@@ -258,8 +253,7 @@ test "a mistake in the signals or the groups is refused, with where it is" {
 }
 
 test "chunks come in order, and a retry has to be the same chunk" {
-  with_server(() => {
-    (rig, _) = set_up_bench("ann").add_rig("rig")
+  with_bench((_, rig) => {
     path = open_trace(rig)
     expect put_chunk(rig, path, 1, "10000\n").text_at("error") == "out_of_order"
     for _ in 0..2 {
@@ -275,8 +269,7 @@ test "chunks come in order, and a retry has to be the same chunk" {
 const gzipped_hex = "1f8b0800000000000203333430e0323034e002003f9efd2008000000"
 
 test "an encoded chunk is refused, and its trace goes on" {
-  with_server(() => {
-    (rig, _) = set_up_bench("ann").add_rig("rig")
+  with_bench((_, rig) => {
     path = open_trace(rig, abc, state_unless(""))
     gzipped = codec.from_hex(gzipped_hex) else panic("it's hex")
     for encoding in ["gzip", "br", "identity, gzip"] {
@@ -297,8 +290,7 @@ test "an encoded chunk is refused, and its trace goes on" {
 }
 
 test "an encoded chunk is refused before its trace or its number is looked at" {
-  with_server(() => {
-    (rig, _) = set_up_bench("ann").add_rig("rig")
+  with_bench((_, rig) => {
     encoder = rig.with_header("content-encoding", "gzip")
     for (path, number, status, code) in [
       (open_trace(rig, abc, state_unless("")), 5, 409, "out_of_order"),
@@ -328,8 +320,7 @@ test "a chunk is taken exactly if it names no encoding but identity, and else ch
   codings: Codings,
   has_spaces: Bool,
 ) {
-  with_server(() => {
-    (rig, _) = set_up_bench("ann").add_rig("rig")
+  with_bench((_, rig) => {
     path = open_trace(rig)
     before = rig.get(path).body
     header = codings.map(each => each.spelling).join(if has_spaces { " ,\t" } else { "," })
@@ -344,8 +335,7 @@ test "a chunk is taken exactly if it names no encoding but identity, and else ch
 }
 
 test "an upload finishes only with the right count, and then takes no more chunks" {
-  with_server(() => {
-    (rig, _) = set_up_bench("ann").add_rig("rig")
+  with_bench((_, rig) => {
     path = open_trace(rig)
     expect put_chunk(rig, path, 0, "10000\n").status() == 200
     for wrong in [0, 2] {
@@ -358,8 +348,7 @@ test "an upload finishes only with the right count, and then takes no more chunk
 }
 
 test "of two different chunks sent at once with one number, only one is taken" {
-  with_server(() => {
-    (rig, _) = set_up_bench("ann").add_rig("rig")
+  with_bench((_, rig) => {
     path = open_trace(rig)
     statuses = simulate(only: [], () => {
       tasks.map(["10000\n", "01000\n"], chunk => put_chunk(rig, path, 0, chunk).status())
@@ -370,8 +359,7 @@ test "of two different chunks sent at once with one number, only one is taken" {
 }
 
 test "a chunk that has waited 20 seconds behind its team's others gets 429, and can be sent again" {
-  with_server(() => {
-    (rig, _) = set_up_bench("ann").add_rig("rig")
+  with_bench((_, rig) => {
     paths = [open_trace(rig), open_trace(rig)]
     set_disk_fault(:slow(21s))
     patient = rig.with_timeout(2m)
@@ -481,8 +469,7 @@ test "an upload that waits too long for the server to start on it gets 429, and 
 // ## Checks
 
 test "chunks are checked as they arrive, and are then erased" {
-  with_server(() => {
-    (rig, _) = set_up_bench("ann").add_rig("rig")
+  with_bench((_, rig) => {
     path = open_trace(rig)
     chunk = "10000\n11000\n01011\n001"
     expect put_chunk(rig, path, 0, chunk).status() == 200
@@ -501,8 +488,7 @@ test "chunks are checked as they arrive, and are then erased" {
 }
 
 test "a bad line fails the trace, which then takes no more" {
-  with_server(() => {
-    (rig, _) = set_up_bench("ann").add_rig("rig")
+  with_bench((_, rig) => {
     path = open_trace(rig)
     expect put_chunk(rig, path, 0, "10000\n1x000\n10000\n").status() == 200
     failed = outcome(rig, path)
@@ -513,8 +499,7 @@ test "a bad line fails the trace, which then takes no more" {
 }
 
 test "a trace that stops inside a line fails, and an empty one is done" {
-  with_server(() => {
-    (rig, _) = set_up_bench("ann").add_rig("rig")
+  with_bench((_, rig) => {
     expect outcome(rig, upload(rig, ["10000\n100"])).text_at("problem") == "bad_line"
     for empty in [upload(rig, []), upload(rig, ["", ""])] {
       done = outcome(rig, empty)
@@ -524,9 +509,7 @@ test "a trace that stops inside a line fails, and an empty one is done" {
 }
 
 test "a byte-order mark makes a bad line, but the last line may end with just a CR" {
-  with_server(() => {
-    bench = set_up_bench("ann")
-    (rig, _) = bench.add_rig("rig")
+  with_bench((bench, rig) => {
     marked = check_lines(rig, open_trace(rig, abc, state_unless("")), "\u{feff}100\n")
     expect marked.text_at("status") == "failed" and marked.text_at("problem") == "bad_line"
     expect marked.int_at("cycles") == 0
@@ -541,9 +524,7 @@ test "a byte-order mark makes a bad line, but the last line may end with just a 
 // ## Reports
 
 test "the report is the same wherever the trace is cut" {
-  with_server(() => {
-    bench = set_up_bench("ann")
-    (rig, _) = bench.add_rig("rig")
+  with_bench((bench, rig) => {
     for cut in 0..=example.size {
       bench.expect_example_report(rig, upload(rig, [example[..cut], example[cut..]]))
     }
@@ -554,10 +535,7 @@ test "the report is the same wherever the trace is cut" {
 }
 
 test "a report of many slices is paged with no violation lost or repeated" {
-  with_server(() => {
-    bench = set_up_bench("ann")
-    (rig, _) = bench.add_rig("rig")
-
+  with_bench((bench, rig) => {
     // One long run of `grant` spans every slice, while `state` breaks on every other cycle.
     path = upload(rig, ["10011\n00011\n".repeat(4_500)])
     expect outcome(rig, path).int_at("violations") == 4_501
@@ -569,9 +547,7 @@ test "a report of many slices is paged with no violation lost or repeated" {
 }
 
 test "there's no report while a trace is unfinished, or once it has failed" {
-  with_server(() => {
-    bench = set_up_bench("ann")
-    (rig, _) = bench.add_rig("rig")
+  with_bench((bench, rig) => {
     path = open_trace(rig)
     expect put_chunk(rig, path, 0, example).status() == 200
     wait(1m)
@@ -589,9 +565,7 @@ test "there's no report while a trace is unfinished, or once it has failed" {
 }
 
 test "the spreadsheet has a header, and a row for each violation" {
-  with_server(() => {
-    bench = set_up_bench("ann")
-    (rig, _) = bench.add_rig("rig")
+  with_bench((bench, rig) => {
     (broken, clean) = (upload(rig, [example]), upload(rig, ["10000\n"]))
     wait(1s)
     expect bench.violation_rows(clean).is_empty()
@@ -604,9 +578,7 @@ test "the spreadsheet has a header, and a row for each violation" {
 }
 
 test "a spreadsheet of several batches has every violation once" {
-  with_server(() => {
-    bench = set_up_bench("ann")
-    (rig, _) = bench.add_rig("rig")
+  with_bench((bench, rig) => {
     path = upload(rig, ["00000\n10000\n".repeat(5_001)])
     _ = outcome(rig, path)
     first_cycles = bench.download(path)[1..].map(row => row[2])
@@ -615,9 +587,7 @@ test "a spreadsheet of several batches has every violation once" {
 }
 
 test "a name can't run as a formula in the spreadsheet, or add a cell" {
-  with_server(() => {
-    bench = set_up_bench("ann")
-    (rig, _) = bench.add_rig("rig")
+  with_bench((bench, rig) => {
     group_list = `[{"name":"=1,\"x\"","rule":"one_hot","signals":["@a"]}]`
     path = open_trace(rig, `["@a"]`, group_list)
     expect put_chunk(rig, path, 0, "0").status() == 200 and finish(rig, path, 1).status() == 202
@@ -627,9 +597,7 @@ test "a name can't run as a formula in the spreadsheet, or add a cell" {
 }
 
 test "a formula after a comma in a name is guarded in the spreadsheet, and not in the JSON" {
-  with_server(() => {
-    bench = set_up_bench("ann")
-    (rig, _) = bench.add_rig("rig")
+  with_bench((bench, rig) => {
     path = open_trace(rig, `["a,=b","c"]`, `[{"name":"g","rule":"mutex","signals":["a,=b","c"]}]`)
     _ = check_lines(rig, path, "11")
     page = bench.engineer.get("{bench.path}{path}/violations")
@@ -639,9 +607,7 @@ test "a formula after a comma in a name is guarded in the spreadsheet, and not i
 }
 
 test "the summary's spreadsheet guards a group's name, and a condition's signal" {
-  with_server(() => {
-    bench = set_up_bench("ann")
-    (rig, _) = bench.add_rig("rig")
+  with_bench((bench, rig) => {
     (name, signal) = each((`=1,"x"`, "@a"), ("007", "-a"))
     signal_list = json.encode([signal])
     group_list = "[\{\"name\":{json.quote(name)},\"rule\":\"mutex\",\"signals\":{signal_list}}]"
@@ -654,10 +620,7 @@ test "the summary's spreadsheet guards a group's name, and a condition's signal"
 }
 
 test "witnesses follow their group's order, and violations that begin together the groups'" {
-  with_server(() => {
-    bench = set_up_bench("ann")
-    (rig, _) = bench.add_rig("rig")
-
+  with_bench((bench, rig) => {
     // The first group's name is last in the alphabet, and its first run is the last to end.
     path = open_trace(
       rig,
@@ -692,9 +655,7 @@ test "the JSON and the spreadsheet match the model, wherever the server restarts
   sample: Sample,
   chunks: DrawnChunks,
 ) {
-  with_server(() => {
-    bench = set_up_bench("ann")
-    (rig, _) = bench.add_rig("rig")
+  with_bench((bench, rig) => {
     path = open_sample(rig, sample)
     text = sample.text()
     var rest = text[..]
@@ -724,9 +685,7 @@ test "the JSON and the spreadsheet match the model, wherever the server restarts
 
 test "whatever fails, a rig that retries gets the same report" {
   set_time_limit(5m)
-  with_server(() => {
-    bench = set_up_bench("ann")
-    (rig, _) = bench.add_rig("rig")
+  with_bench((bench, rig) => {
     path = open_trace(rig)
     send = [example[..8], example[8..]]
 
@@ -780,9 +739,7 @@ fn Bench.expect_two_resets_report(self, path: Str) {
 }
 
 test "cycles in reset, and those that settle after it, are in no run" {
-  with_server(() => {
-    bench = set_up_bench("ann")
-    (rig, _) = bench.add_rig("rig")
+  with_bench((bench, rig) => {
     bench.expect_two_resets_report(check_state(rig, in_reset(1), two_resets))
     for no_conditions in ["", "[]"] {
       expect bench.violation_rows(check_state(rig, no_conditions, two_resets))
@@ -792,9 +749,7 @@ test "cycles in reset, and those that settle after it, are in no run" {
 }
 
 test "settling goes on across chunks and a restart" {
-  with_server(() => {
-    bench = set_up_bench("ann")
-    (rig, _) = bench.add_rig("rig")
+  with_bench((bench, rig) => {
     path = open_trace(rig, reset_signals, state_unless(in_reset(1)))
     text = two_resets.replace(" ", "\n")
     for at in 0..text.size {
@@ -814,9 +769,7 @@ test "settling goes on across chunks and a restart" {
 }
 
 test "a second reset starts the settling again, and an excused cycle ends a run" {
-  with_server(() => {
-    bench = set_up_bench("ann")
-    (rig, _) = bench.add_rig("rig")
+  with_bench((bench, rig) => {
     expect bench.violation_rows(check_state(rig, in_reset(2), "0000 1000 0000 1000 1000 1000"))
       == ["state,one_hot,5,5,5,none_high,a b c"]
     expect bench.violation_rows(check_state(rig, in_reset(1), "1000 0110 1000 1000"))
@@ -825,9 +778,7 @@ test "a second reset starts the settling again, and an excused cycle ends a run"
 }
 
 test "a trace's conditions apply to every group, besides the group's own" {
-  with_server(() => {
-    bench = set_up_bench("ann")
-    (rig, _) = bench.add_rig("rig")
+  with_bench((bench, rig) => {
     path = open_trace(
       rig,
       `["rst_n","sleep","a","b"]`,
@@ -854,16 +805,13 @@ test "a trace's conditions apply to every group, besides the group's own" {
 }
 
 test "a bad line is bad in reset too" {
-  with_server(() => {
-    (rig, _) = set_up_bench("ann").add_rig("rig")
+  with_bench((_, rig) => {
     expect rig.get(check_state(rig, in_reset(1), "0000 00x0")).text_at("problem") == "bad_line"
   })
 }
 
 test "a mistake in a condition is refused, with where it is, and opens no trace" {
-  with_server(() => {
-    bench = set_up_bench("ann")
-    (rig, _) = bench.add_rig("rig")
+  with_bench((bench, rig) => {
     names = ["rst_n", "a", "b", "c", "d", "e", "f", "g", "h"]
     nine = names.map(name => json.object().put("signal", name).put("is", "low").finish())
     signal_list = json.encode(names)
@@ -902,9 +850,7 @@ test "a mistake in a condition is refused, with where it is, and opens no trace"
 // ## Summaries
 
 test "a summary has a null where nothing broke, and every condition's settle" {
-  with_server(() => {
-    bench = set_up_bench("ann")
-    (rig, _) = bench.add_rig("rig")
+  with_bench((bench, rig) => {
     path = check_state(rig, `[{"signal":"rst_n","is":"low"}]`, "0000 1100")
     expect bench.engineer.get("{bench.path}{path}/groups").body
       == `{"groups":[{"group":"state","rule":"one_hot","verdict":"clean","violations":0,"first_broken_cycle":null,"broken_cycles":0,"good_cycles":1,"excused_cycles":1,"unless":[{"signal":"rst_n","is":"low","settle":0}]}],"next":null}`
@@ -912,9 +858,7 @@ test "a summary has a null where nothing broke, and every condition's settle" {
 }
 
 test "a group is unchecked until one of its cycles is past the reset" {
-  with_server(() => {
-    bench = set_up_bench("ann")
-    (rig, _) = bench.add_rig("rig")
+  with_bench((bench, rig) => {
     for (lines, row, unchecked) in [
       ("0000 0000 1100", "state,one_hot,unchecked,0,,0,0,3,rst_n:low+1", 1),
       ("0000 0000 1100 1100", "state,one_hot,clean,0,,0,1,3,rst_n:low+1", 0),
@@ -944,9 +888,7 @@ fn Bench.every_view(self, rig: TestClient, path: Str, chunk: Str) -> List<Text> 
 }
 
 test "unchecked_groups is wherever a done trace is shown, and no other status has it" {
-  with_server(() => {
-    bench = set_up_bench("ann")
-    (rig, _) = bench.add_rig("rig")
+  with_bench((bench, rig) => {
     path = open_trace(rig, reset_signals, state_unless(in_reset(1)))
     uploading = [put_chunk(rig, path, 0, "0000"), bench.engineer.get("{bench.path}/traces")]
     checking = finish(rig, path, 1)
@@ -962,9 +904,7 @@ test "unchecked_groups is wherever a done trace is shown, and no other status ha
 }
 
 test "a summary is paged as violations are, and a cursor from elsewhere gets the first page" {
-  with_server(() => {
-    bench = set_up_bench("ann")
-    (rig, _) = bench.add_rig("rig")
+  with_bench((bench, rig) => {
     (one, other) = (upload(rig, [example]), upload(rig, [example]))
     wait(1s)
     list = each("groups", "violations")
@@ -986,9 +926,8 @@ test "a summary is paged as violations are, and a cursor from elsewhere gets the
 }
 
 test "a rig and another team's engineer are refused every form of the report alike" {
-  with_server(() => {
-    (bench, stranger) = (set_up_bench("ann"), set_up_bench("bo"))
-    (rig, _) = bench.add_rig("rig")
+  with_bench((bench, rig) => {
+    stranger = set_up_bench("bo")
     path = upload(rig, [example])
     _ = outcome(rig, path)
     for (client, team, status) in [
@@ -1023,13 +962,13 @@ fn open_bus_trace(rig: TestClient) -> Text {
   open_trace(rig, group_list: groups.replace("grant", "bus grant"))
 }
 
-// Returns a bench, and the path of its checked trace of `ten_cycles`.
-fn set_up_ten_cycles() -> (Bench, Text) {
-  bench = set_up_bench("ann")
-  (rig, _) = bench.add_rig("rig")
-  path = open_bus_trace(rig)
-  expect check_lines(rig, path, ten_cycles).text_at("status") == "done"
-  (bench, path)
+// Gives the scene a bench, and the path of its checked trace of `ten_cycles`.
+fn with_ten_cycles(scene: fn(Bench, Str)) {
+  with_bench((bench, rig) => {
+    path = open_bus_trace(rig)
+    expect check_lines(rig, path, ten_cycles).text_at("status") == "done"
+    scene(bench, path)
+  })
 }
 
 // The pages are full but for the last, and they and the spreadsheet have just `rows`.
@@ -1051,8 +990,7 @@ fn Bench.refusal(self, path: Str, options: Str) -> Reply {
 }
 
 test "a window includes both its ends, and may be open or reach past the trace" {
-  with_server(() => {
-    (bench, path) = set_up_ten_cycles()
+  with_ten_cycles((bench, path) => {
     for (options, letters) in [
       ("start_cycle=4&end_cycle=7", "BCD"),
       ("start_cycle=7&end_cycle=7", "CD"),
@@ -1071,8 +1009,7 @@ test "a window includes both its ends, and may be open or reach past the trace" 
 }
 
 test "a violation that's partly in a window is listed whole" {
-  with_server(() => {
-    (bench, path) = set_up_ten_cycles()
+  with_ten_cycles((bench, path) => {
     bench.expect_listed(path, "start_cycle=2&end_cycle=4", rows_for("AB"))
     bench.expect_listed(path, "start_cycle=5", rows_for("BCDE"))
     bench.expect_listed(path, "end_cycle=1", rows_for("A"))
@@ -1080,9 +1017,7 @@ test "a violation that's partly in a window is listed whole" {
 }
 
 test "a group that's stuck throughout a window is listed, however long before it broke" {
-  with_server(() => {
-    bench = set_up_bench("ann")
-    (rig, _) = bench.add_rig("rig")
+  with_bench((bench, rig) => {
     path = upload(rig, ["10011\n00011\n".repeat(4_500)])
     _ = outcome(rig, path)
     bench.expect_listed(
@@ -1098,8 +1033,7 @@ test "a group that's stuck throughout a window is listed, however long before it
 }
 
 test "a mistake in a window is refused, with its field" {
-  with_server(() => {
-    (bench, path) = set_up_ten_cycles()
+  with_ten_cycles((bench, path) => {
     for (options, field) in [
       ("start_cycle=-1", "start_cycle"),
       ("end_cycle=-1", "end_cycle"),
@@ -1117,9 +1051,7 @@ test "a mistake in a window is refused, with its field" {
 }
 
 test "a mistake in a window is refused even before there's a report" {
-  with_server(() => {
-    bench = set_up_bench("ann")
-    (rig, _) = bench.add_rig("rig")
+  with_bench((bench, rig) => {
     path = open_trace(rig, abc, state_unless(""))
     for (options, field) in [
       ("start_cycle=7&end_cycle=6", "end_cycle"),
@@ -1135,8 +1067,7 @@ test "a mistake in a window is refused even before there's a report" {
 }
 
 test "a group's violations are listed alone, and the trace's counts stay whole" {
-  with_server(() => {
-    (bench, path) = set_up_ten_cycles()
+  with_ten_cycles((bench, path) => {
     bench.expect_listed(path, "group=state", rows_for("ACE"), limit: 100)
     bench.expect_listed(path, "group=bus%20grant&start_cycle=6", rows_for("D"))
     expect bench.pages(path, "group=state", limit: 2) == [rows_for("AC"), rows_for("E")]
@@ -1151,9 +1082,7 @@ test "a group's violations are listed alone, and the trace's counts stay whole" 
 }
 
 test "a group is found by exactly its name, whatever is in it" {
-  with_server(() => {
-    bench = set_up_bench("ann")
-    (rig, _) = bench.add_rig("rig")
+  with_bench((bench, rig) => {
     names = [
       "a",
       "A",
@@ -1182,8 +1111,7 @@ test "a group is found by exactly its name, whatever is in it" {
 }
 
 test "a name that isn't one of the trace's groups is refused" {
-  with_server(() => {
-    (bench, path) = set_up_ten_cycles()
+  with_ten_cycles((bench, path) => {
     for options in ["group=State", "group=", "group=bus", "group=idle&start_cycle=10"] {
       reply = bench.refusal(path, options)
       expect reply.status() == 400
@@ -1193,9 +1121,7 @@ test "a name that isn't one of the trace's groups is refused" {
 }
 
 test "a misspelled option is refused, even before there's a report" {
-  with_server(() => {
-    bench = set_up_bench("ann")
-    (rig, _) = bench.add_rig("rig")
+  with_bench((bench, rig) => {
     (unfinished, done) =
       (open_trace(rig, abc, state_unless("")), open_trace(rig, abc, state_unless("")))
     _ = check_lines(rig, done, "100 000 100 110 100")
@@ -1255,8 +1181,7 @@ fn OptionName.spelling(self) -> Text {
 test "a list of violations is given only if every option in its query is known" (
   drawn: OptionNames,
 ) {
-  with_server(() => {
-    (bench, path) = set_up_ten_cycles()
+  with_ten_cycles((bench, path) => {
     names = Set.of(drawn.map(each => each.spelling())).keys()
     unknown = names.filter(name => KnownOption.from_name(name) is none)
     options = names
@@ -1280,8 +1205,8 @@ test "a list of violations is given only if every option in its query is known" 
 }
 
 test "an outsider can't tell which groups a trace has by asking for them" {
-  with_server(() => {
-    ((bench, path), stranger) = (set_up_ten_cycles(), set_up_bench("bo"))
+  with_ten_cycles((bench, path) => {
+    stranger = set_up_bench("bo")
     for team in [bench.path, stranger.path] {
       outsider = Bench { engineer: stranger.engineer, path: team }
       replies = ["", "group=state", "group=nope"].map(options => outsider.refusal(path, options))
@@ -1291,9 +1216,7 @@ test "an outsider can't tell which groups a trace has by asking for them" {
 }
 
 test "a trace that has no report gets 409, however its list is narrowed" {
-  with_server(() => {
-    bench = set_up_bench("ann")
-    (rig, _) = bench.add_rig("rig")
+  with_bench((bench, rig) => {
     (unfinished, failed) = (open_bus_trace(rig), open_bus_trace(rig))
     expect put_chunk(rig, unfinished, 0, ten_cycles.replace(" ", "\n")).status() == 200
     _ = check_lines(rig, failed, "00000 10000 10x00")
@@ -1315,9 +1238,7 @@ fn query_for(options: Options) -> Text {
 }
 
 test "narrowed pages and spreadsheets match the model" (sample: Sample, drawn: [DrawnOptions; 4]) {
-  with_server(() => {
-    bench = set_up_bench("ann")
-    (rig, _) = bench.add_rig("rig")
+  with_bench((bench, rig) => {
     path = open_sample(rig, sample)
     expect check_lines(rig, path, sample.text()).text_at("status") == "done"
     for options in drawn.map(each => each.options(sample)) {
@@ -1329,9 +1250,7 @@ test "narrowed pages and spreadsheets match the model" (sample: Sample, drawn: [
 // ## Deleting
 
 test "a trace that's deleted while it's checked is gone at once, and is then erased" {
-  with_server(() => {
-    bench = set_up_bench("ann")
-    (rig, _) = bench.add_rig("rig")
+  with_bench((bench, rig) => {
     path = open_trace(rig)
     (sent, deleted) = simulate(only: [], () => {
       expect put_chunk(rig, path, 0, example).status() == 200

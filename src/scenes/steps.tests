@@ -3,6 +3,7 @@
 import csv
 import json
 import server/scenarios { Reply, TestClient, anonymous, as_user, becomes_true }
+import ../main { with_server }
 import ../model { Sample }
 import ../violation_view { ViolationView }
 import ./examples {
@@ -37,6 +38,15 @@ pub fn Bench.add_engineer(self, name: Str) -> (TestClient, Text) {
 pub fn Bench.add_rig(self, name: Str) -> (TestClient, Text) {
   reply = @engineer.post("{@path}/rigs", named(name))
   (as_user(name).with_login(reply, token_at: "key"), "{@path}/rigs/{reply.text_at("id")}")
+}
+
+// Starts the server, and gives the scene ann's team and a rig of that team.
+pub fn with_bench(scene: fn(Bench, TestClient)) {
+  with_server(() => {
+    bench = set_up_bench("ann")
+    (rig, _) = bench.add_rig("rig")
+    scene(bench, rig)
+  })
 }
 
 // ## Uploading
