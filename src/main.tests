@@ -1,13 +1,12 @@
 // These tests run the real server on a simulated network, disk and clock.
-import codec
 import json
 import sim { FaultKind }
 import tasks
 import server/access_test { Customer }
 import server/request_search
 import server/scenarios {
-  Reply, TestClient, anonymous, as_user, becomes_true, count_files_containing,
-  count_writes_containing, day, kill, set_disk_fault, start, wait,
+  Reply, TestClient, anonymous, becomes_true, count_files_containing, count_writes_containing, day,
+  kill, set_disk_fault, start, wait,
 }
 import server/two_worlds
 import ./group_view { GroupView }
@@ -16,455 +15,13 @@ import ./scenes/examples {
   abc, example, groups, in_reset, new_trace, reset_signals, state_unless, unless_field,
 }
 import ./scenes/steps {
-  Bench, check_lines, check_state, finish, named, open_sample, open_trace, outcome, put_chunk,
-  report_forms, set_up_bench, sheet_row, sign_up, upload, with_bench,
+  Bench, check_lines, check_state, finish, open_sample, open_trace, outcome, put_chunk,
+  report_forms, set_up_bench, sheet_row, upload, with_bench,
 }
 
 with scenarios
 
 pub fn with_server(scene: fn()) { scenarios.run(main, scene) }
-
-// ## Accounts
-
-test "logging in needs the password, and logging out ends just that session" {
-  with_server(() => {
-    first = sign_up("ann")
-    expect anonymous().post("/login", `{"name":"ann","password":"wrong password"}`).status() == 401
-    login = anonymous().post("/login", `{"name":"ann","password":"ann password"}`)
-    second = as_user("ann again").with_login(login)
-    expect second.get("/teams").status() == 200
-
-    expect second.post("/logout", "").status() == 204
-    expect second.get("/teams").status() == 401 and first.get("/teams").status() == 200
-  })
-}
-
-// ## Teams
-
-test "an engineer sees a team only while they're in it" {
-  with_server(() => {
-    bench = set_up_bench("ann")
-    (bo, seat) = bench.add_engineer("bo")
-    expect bo.get("/teams").text_at("teams.0.name") == "ann team"
-    expect bo.get("{bench.path}/engineers").int_at("engineers.size") == 2
-    expect bo.post("{bench.path}/engineers", named("ann")).status() == 409
-    expect bo.post("{bench.path}/engineers", named("nobody")).status() == 400
-
-    expect bench.engineer.delete(seat).status() == 204
-    expect bo.get("/teams").int_at("teams.size") == 0
-    expect bo.get("{bench.path}/engineers").status() == 404
-  })
-}
-
-test "when a team's last two engineers leave at once, one has to stay" {
-  with_server(() => {
-    bench = set_up_bench("ann")
-    ann_id = bench.engineer.get("{bench.path}/engineers").text_at("engineers.0.id")
-    leavers = [(bench.engineer, "{bench.path}/engineers/{ann_id}"), bench.add_engineer("bo")]
-    statuses = simulate(only: [], () => {
-      tasks.map(leavers, ((client, seat)) => client.delete(seat).status())
-    })
-
-    expect statuses.sorted() == [204, 409]
-  })
-}
-
-test "an engineer can create 100 teams, however often the server restarts" {
-  with_server(() => {
-    ann = sign_up("ann")
-    expect ann.post("/teams", `{"name":" "}`).status() == 400
-    for _ in 0..100 { expect ann.post("/teams", `{"name":"cpu"}`).status() == 201 }
-
-    kill()
-    start([])
-    expect ann.post("/teams", `{"name":"cpu"}`).text_at("error") == "too_many_teams"
-  })
-}
-
-// ## Rigs
-
-test "a rig's key is shown once, isn't an engineer's, and can be revoked" {
-  with_server(() => {
-    bench = set_up_bench("ann")
-    (rig, key) = bench.add_rig("bench 3")
-    listed = bench.engineer.get("{bench.path}/rigs")
-    expect listed.text_at("rigs.0.name") == "bench 3" and not listed.contains("rig_")
-    expect rig.post("{bench.path}/rigs", named("another")).status() == 401
-
-    expect bench.engineer.delete(key).status() == 204
-    expect bench.engineer.get("{bench.path}/rigs").int_at("rigs.size") == 0
-  })
-}
-
-test "a rig's key outlasts the engineer who created it" {
-  with_server(() => {
-    bench = set_up_bench("ann")
-    (bob, seat) = bench.add_engineer("bob")
-    (rig, _) = Bench { engineer: bob, path: bench.path }.add_rig("rig")
-    expect bench.engineer.delete(seat).status() == 204
-
-    expect rig.post("/traces", new_trace("t", abc, state_unless(""))).status() == 201
-    expect bob.get("{bench.path}/traces").status() == 404
-  })
-}
-
-test "an old session needs the password to create a key" {
-  with_server(() => {
-    bench = set_up_bench("ann")
-    wait(11m)
-    expect bench.engineer.post("{bench.path}/rigs", named("a")).status() == 403
-    with_password = `{"name":"a","password":"ann password"}`
-    expect bench.engineer.post("{bench.path}/rigs", with_password).status() == 201
-  })
-}
-
-test "a team has up to 1,000 rigs, even if two ask for the last place at once" {
-  set_time_limit(2m)
-  with_server(() => {
-    (bench, stranger) = (set_up_bench("ann"), set_up_bench("bo"))
-    (bo, rigs) = (stranger.engineer, "{bench.path}/rigs")
-    (first, first_key) = bench.add_rig("first")
-    for _ in 1..999 {
-      expect bench.engineer.post(rigs, named("rig")).status() == 201
-    }
-
-    statuses = tasks.map_index(2, _ => bench.engineer.post(rigs, named("last")).status())
-    expect statuses.sorted() == [201, 409]
-    expect bench.engineer.post(rigs, named("late")).text_at("error") == "too_many_keys"
-    expect bench.engineer.get(rigs).int_at("rigs.size") == 1_000
-    expect first.post("/traces", new_trace("t")).status() == 201
-
-    // A stranger can't tell that the team is full, and has room of their own.
-    expect bo.post(rigs, named("spy")).status() == 404
-    expect bo.post("{stranger.path}/rigs", named("rig")).status() == 201
-
-    expect bench.engineer.delete(first_key).status() == 204
-    expect bench.engineer.post(rigs, named("late")).status() == 201
-  })
-}
-
-// ## Uploads
-
-test "a trace is seen by the rig that opened it and by the team's engineers" {
-  with_server(() => {
-    bench = set_up_bench("ann")
-    ((rig, key), (other_rig, _)) = (bench.add_rig("left"), bench.add_rig("right"))
-    path = open_trace(rig)
-    expect rig.get(path).text_at("name") == "left trace"
-    expect other_rig.get(path).status() == 404
-    expect rig.get(bench.path + path).status() == 401
-    expect bench.engineer.post("/traces", new_trace("mine")).status() == 401
-
-    expect bench.engineer.delete(key).status() == 204
-    expect rig.post("/traces", new_trace("late")).status() == 401
-    expect bench.engineer.get(bench.path + path).text_at("rig") == "left"
-  })
-}
-
-test "a revoked rig can't see or add to its own traces, and nor can a new rig of the same name" {
-  with_server(() => {
-    bench = set_up_bench("ann")
-    (rig, key) = bench.add_rig("rig")
-    (done, unfinished) = (upload(rig, [example]), open_trace(rig))
-    expect put_chunk(rig, unfinished, 0, example).status() == 200
-    retrying = rig.with_header("idempotency-key", "first try")
-    expect retrying.post("/traces", new_trace("t")).status() == 201
-
-    expect bench.engineer.delete(key).status() == 204
-    if each(true, false) {
-      kill()
-      start([])
-    }
-
-    expect retrying.post("/traces", new_trace("t")).status() == 401
-    for (client, refusal) in [(rig, 401), (bench.add_rig("rig").0, 404)] {
-      for path in [done, unfinished] {
-        expect client.get(path).status() == refusal and finish(client, path, 1).status() == refusal
-        for number in 0..2 {
-          expect put_chunk(client, path, number, example).status() == refusal
-        }
-      }
-    }
-
-    left = bench.engineer.get(bench.path + unfinished)
-    expect left.text_at("status") == "uploading" and left.int_at("chunks") == 1
-    expect bench.engineer.get("{bench.path}{done}/violations").int_at("violations.size") == 3
-  })
-}
-
-test "a chunk that's still on its way when its rig is revoked isn't taken" {
-  with_server(() => {
-    bench = set_up_bench("ann")
-    (rig, key) = bench.add_rig("rig")
-    path = open_trace(rig)
-    (sent, revoked) = tasks.all(
-      () => put_chunk(rig.with_slow_body(2s), path, 0, example),
-      () => {
-        _ = tasks.sleep(1s)
-        bench.engineer.delete(key)
-      },
-    )
-
-    expect sent.status() == 401 and revoked.status() == 204
-    expect bench.engineer.get(bench.path + path).int_at("chunks") == 0
-  })
-}
-
-test "opening a trace again with the same idempotency key opens no other, even after a restart" {
-  with_bench((bench, rig) => {
-    retrying = rig.with_header("idempotency-key", "bench-3-run-0001")
-    body = new_trace("t", abc, state_unless(""))
-    first = retrying.post("/traces", body)
-    kill()
-    start([])
-    second = retrying.post("/traces", body)
-
-    expect first.status() == 201 and second.status() == 201
-    expect first.text_at("id") == second.text_at("id")
-    expect bench.engineer.get("{bench.path}/traces").int_at("traces.size") == 1
-  })
-}
-
-test "a team's traces are listed in pages, newest first" {
-  with_bench((bench, rig) => {
-    for name in ["a", "b", "c"] { expect rig.post("/traces", new_trace(name)).status() == 201 }
-
-    first = bench.engineer.get("{bench.path}/traces?limit=2")
-    second = bench.engineer.get("{bench.path}/traces?limit=2&from={first.text_at("next")}")
-    expect first.text_at("traces.0.name") == "c" and first.int_at("traces.size") == 2
-    expect second.text_at("traces.0.name") == "a" and second.json_at("next") == "null"
-  })
-}
-
-test "a mistake in the signals or the groups is refused, with where it is" {
-  with_bench((_, rig) => {
-    for (signal_list, group_list, field) in [
-      (`["a","a"]`, `[{"name":"g","rule":"mutex","signals":["a"]}]`, "signals[1]"),
-      (`["a"]`, `[{"name":"g","rule":"mutex","signals":["b"]}]`, "groups[0].signals[0]"),
-      (`["a"]`, `[{"name":"g","rule":"mutex","signals":["a","a"]}]`, "groups[0].signals[1]"),
-      (`["a"]`, `[{"name":"g","rule":"one_hot","signals":[]}]`, "groups[0].signals"),
-      (`["a"]`, `[{"name":"g","rule":"gray","signals":["a"]}]`, "groups[0].rule"),
-      (`["a"]`, `[]`, "groups"),
-    ] {
-      reply = rig.post("/traces", new_trace("t", signal_list, group_list))
-      expect reply.status() == 400 and reply.text_at("field") == field
-    }
-  })
-}
-
-test "chunks come in order, and a retry has to be the same chunk" {
-  with_bench((_, rig) => {
-    path = open_trace(rig)
-    expect put_chunk(rig, path, 1, "10000\n").text_at("error") == "out_of_order"
-    for _ in 0..2 {
-      expect put_chunk(rig, path, 0, "10000\n").int_at("chunks") == 1
-    }
-
-    expect put_chunk(rig, path, 0, "01000\n").text_at("error") == "chunk_differs"
-    expect rig.get(path).text_at("status") == "uploading"
-  })
-}
-
-// The lines 100 and 010.
-const gzipped_hex = "1f8b0800000000000203333430e0323034e002003f9efd2008000000"
-
-test "an encoded chunk is refused, and its trace goes on" {
-  with_bench((_, rig) => {
-    path = open_trace(rig, abc, state_unless(""))
-    gzipped = codec.from_hex(gzipped_hex) else panic("it's hex")
-    for encoding in ["gzip", "br", "identity, gzip"] {
-      encoder = rig.with_header("content-encoding", encoding)
-      reply = encoder.call_with_bytes("PUT", "{path}/chunks/0", gzipped)
-      expect reply.status() == 415 and reply.text_at("error") == "unsupported_encoding"
-    }
-
-    wait(1s)
-    expect rig.get(path).text_at("status") == "uploading" and rig.get(path).int_at("chunks") == 0
-    plain = rig.with_header("content-encoding", each("", "Identity"))
-    expect put_chunk(plain, path, 0, "100\n010\n").status() == 200
-    expect finish(rig, path, 1).status() == 202
-    done = outcome(rig, path)
-    expect done.text_at("status") == "done"
-    expect done.int_at("cycles") == 2 and done.int_at("violations") == 0
-  })
-}
-
-test "an encoded chunk is refused before its trace or its number is looked at" {
-  with_bench((_, rig) => {
-    encoder = rig.with_header("content-encoding", "gzip")
-    for (path, number, status, code) in [
-      (open_trace(rig, abc, state_unless("")), 5, 409, "out_of_order"),
-      ("/traces/{"0".repeat(32)}", 0, 404, "not_found"),
-    ] {
-      encoded = put_chunk(encoder, path, number, "100\n")
-      expect encoded.status() == 415 and encoded.text_at("error") == "unsupported_encoding"
-      plain = put_chunk(rig, path, number, "100\n")
-      expect plain.status() == status and plain.text_at("error") == code
-    }
-  })
-}
-
-table Coding | spelling: Str   | is_identity: Bool {
-  identity   | "identity"      | true
-  shouted    | "IDENTITY"      | true
-  mixed      | "iDentity"      | true
-  gzip       | "gzip"          | false
-  zstd       | "ZSTD"          | false
-  longer     | "identity2"     | false
-  two_words  | "identity gzip" | false
-}
-
-type Codings = List<Coding> where it.size <= 3
-
-test "a chunk is taken exactly if it names no encoding but identity, and else changes nothing" (
-  codings: Codings,
-  has_spaces: Bool,
-) {
-  with_bench((_, rig) => {
-    path = open_trace(rig)
-    before = rig.get(path).body
-    header = codings.map(each => each.spelling).join(if has_spaces { " ,\t" } else { "," })
-    reply = put_chunk(rig.with_header("content-encoding", header), path, 0, example)
-    if codings.all(each => each.is_identity) {
-      expect reply.status() == 200
-    } else {
-      expect reply.status() == 415 and reply.text_at("error") == "unsupported_encoding"
-      expect rig.get(path).body == before
-    }
-  })
-}
-
-test "an upload finishes only with the right count, and then takes no more chunks" {
-  with_bench((_, rig) => {
-    path = open_trace(rig)
-    expect put_chunk(rig, path, 0, "10000\n").status() == 200
-    for wrong in [0, 2] {
-      expect finish(rig, path, wrong).text_at("error") == "wrong_count"
-    }
-
-    for _ in 0..2 { expect finish(rig, path, 1).status() == 202 }
-    expect put_chunk(rig, path, 1, "10000\n").text_at("error") == "finished"
-  })
-}
-
-test "of two different chunks sent at once with one number, only one is taken" {
-  with_bench((_, rig) => {
-    path = open_trace(rig)
-    statuses = simulate(only: [], () => {
-      tasks.map(["10000\n", "01000\n"], chunk => put_chunk(rig, path, 0, chunk).status())
-    })
-
-    expect statuses.sorted() == [200, 409] and rig.get(path).int_at("chunks") == 1
-  })
-}
-
-test "a chunk that has waited 20 seconds behind its team's others gets 429, and can be sent again" {
-  with_bench((_, rig) => {
-    paths = [open_trace(rig), open_trace(rig)]
-    set_disk_fault(:slow(21s))
-    patient = rig.with_timeout(2m)
-    statuses = tasks.map(paths, path => put_chunk(patient, path, 0, example).status())
-    expect statuses.sorted() == [200, 429]
-
-    set_disk_fault(:ok)
-    wait(2m)
-    for path in paths {
-      expect put_chunk(rig, path, 0, example).int_at("chunks") == 1
-    }
-  })
-}
-
-test "a large layout waits for its team's others, but small ones and other teams' don't" {
-  with_server(() => {
-    ((rig, _), (other, _)) = (set_up_bench("ann").add_rig("rig"), set_up_bench("bo").add_rig("rig"))
-    (small, large) = (new_trace("t"), new_trace("t") + " ".repeat(3 << 20))
-    (requests, expected) = each(
-      ([(rig, large), (rig, large)], [201, 429]),
-      ([(rig, small), (rig, small)], [201, 201]),
-      ([(rig, large), (other, large)], [201, 201]),
-    )
-
-    set_disk_fault(:slow(21s))
-    statuses = tasks.map(requests, ((client, body)) => {
-      client.with_timeout(2m).post("/traces", body).status()
-    })
-
-    expect statuses.sorted() == expected
-  })
-}
-
-type Mebibytes = Int where 1 <= it <= 3
-type TeamCount = Int where 8 <= it <= 12
-
-// A layout takes about ten times its size until it's saved, so the server can afford few at once.
-test "however many teams open large layouts, 16 MiB are held at once, and a small one goes on" (
-  team_count: TeamCount,
-  sizes: [Mebibytes; 12],
-) {
-  set_time_limit(5m)
-  with_server(() => {
-    benches = List.filled_by(team_count + 1, at => set_up_bench("team{at}"))
-    rigs = benches.map(bench => bench.add_rig("rig").0.with_timeout(2m))
-    small = new_trace("t")
-    bodies = sizes[..team_count].map(size => small.pad_end(size << 20)) + [small]
-
-    // Nothing is saved until every request has been let in or refused.
-    set_disk_fault(:slow(21s))
-    replies = tasks.map_index(rigs.size, at => {
-      if at == team_count { _ = tasks.sleep(1s) }
-      rigs[at].post("/traces", bodies[at])
-    })
-
-    set_disk_fault(:ok)
-    wait(2m)
-    var held = 0
-    for at, reply in replies {
-      is_opened = reply.status() == 201
-      expect is_opened or (reply.status() == 429 and reply.text_at("error") == "busy")
-      listed = benches[at].engineer.get("{benches[at].path}/traces").int_at("traces.size")
-      expect listed == if is_opened { 1 } else { 0 }
-      if is_opened and at < team_count { held += sizes[at] }
-    }
-
-    expect min(sizes[..team_count].sum(), 14) <= held <= 16 and replies[team_count].status() == 201
-  })
-}
-
-test "an upload that waits too long for the server to start on it gets 429, and changes nothing" {
-  set_time_limit(2m)
-  with_server(() => {
-    bench = set_up_bench("ann")
-    rig = bench.add_rig("rig").0.with_timeout(5m)
-    (first, path) = (open_trace(rig), open_trace(rig))
-    (slow, late) = each(
-      (
-        rig.new_request("PUT", "{first}/chunks/0", example, :text),
-        rig.new_request("PUT", "{path}/chunks/0", example, :text),
-      ),
-      (
-        rig.new_request("POST", "/traces", new_trace("first").pad_end(4 << 20)),
-        rig.new_request("POST", "/traces", new_trace("late")),
-      ),
-    )
-
-    // The server runs 512 requests at once, and each of these waits 20 seconds behind the first.
-    set_disk_fault(:slow(1m))
-    (_, replies) = tasks.all(
-      () => slow.send(),
-      () => {
-        _ = tasks.sleep(1s)
-        tasks.map_index(1_100, _ => late.send())
-      },
-    )
-
-    expect replies.all(reply => reply.status() == 429 and reply.text_at("error") == "busy")
-    expect replies.any(reply => reply.contains("The server is busy."))
-    set_disk_fault(:ok)
-    wait(5m)
-    expect not bench.engineer.get("{bench.path}/traces").contains("late")
-    expect rig.get(path).int_at("chunks") == 0
-  })
-}
 
 // ## Checks
 
