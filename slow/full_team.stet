@@ -2,11 +2,7 @@
 import exec
 import tasks
 import web
-import ../test/client { Team, Trace, done, new_trace, set_up_team, start }
-
-fn failed(problem: Str, cycles: Int, violations: Int) -> Trace {
-  Trace { status: "failed", cycles, violations, problem: Text(problem) }
-}
+import ../test/client { Team, done, failed, new_trace, set_up_team, start }
 
 // Returns the id of a trace whose one chunk has been checked, and that's never finished.
 fn abandon(team: Team, million: Str) -> Text {

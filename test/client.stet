@@ -8,7 +8,7 @@ import web
 data Login is Json { name: Text, password: Text }
 data Joined is Json { token: Text }
 data Named is Json { name: Text }
-pub data Made is Json { id: Text }
+data Made is Json { id: Text }
 data NewRig is Json { key: Text }
 pub data Condition { signal: Text, level: Text, settle: Int }
 pub Condition is Json { level as "is" }
@@ -22,7 +22,25 @@ pub data NewTrace is Json {
 }
 
 data Finish is Json { chunks: Int }
-pub data Trace is Json { status: Text, cycles: Int, violations: Int, problem: Text? }
+data Refusal is Json { error: Text }
+
+pub data Trace is Json {
+  status: Text,
+  cycles: Int,
+  violations: Int,
+  unchecked_groups: Int? = none,
+  problem: Text? = none,
+}
+
+data TraceList is Json { traces: List<Trace> }
+
+pub fn done(cycles: Int, violations: Int, unchecked_groups: Int = 0) -> Trace {
+  Trace { status: "done", cycles, violations, unchecked_groups }
+}
+
+pub fn failed(problem: Str, cycles: Int, violations: Int) -> Trace {
+  Trace { status: "failed", cycles, violations, problem: Text(problem) }
+}
 
 // Starts the server, and waits until it says that it's ready.
 pub fn start(variables: List<exec.EnvVar> = []) -> exec.Child {
@@ -41,15 +59,29 @@ pub fn start(variables: List<exec.EnvVar> = []) -> exec.Child {
 
 pub data Team { id: Text, engineer: web.Client, rig: web.Client }
 
-pub fn set_up_team(name: Str) -> Team {
-  url = settings.url("URL") else panic("URL isn't set")
-  guest = web.Client { site: web.site(url), timeout: 2m }
+fn server_url() -> Url { settings.url("URL") else panic("URL isn't set") }
+fn guest() -> web.Client { web.Client { site: web.site(server_url()), timeout: 2m } }
+
+fn bearer_of(secret: Str) -> web.Client {
+  web.Client { ..guest(), auth: web.bearer_from_secret(secret, server_url()) }
+}
+
+// `route` is /join or /login.
+fn sign_in(route: Url, name: Str) -> web.Client {
   login = json.encode(Login { name, password: "a long password" })
-  token = guest.post_json<Joined>("/join", login).token
-  engineer = web.Client { ..copy guest, auth: web.bearer_from_secret(copy token, url) }
+  bearer_of(guest().post_json<Joined>(route, login).token)
+}
+
+pub fn set_up_team(name: Str) -> Team {
+  engineer = sign_in("/join", name)
   id = engineer.post_json<Made>("/teams", json.encode(Named { name })).id
   key = engineer.post_json<NewRig>("/teams/{id}/rigs", json.encode(Named { name })).key
-  Team { id, engineer, rig: web.Client { ..guest, auth: web.bearer_from_secret(copy key, url) } }
+  Team { id, engineer, rig: bearer_of(key) }
+}
+
+// Returns a team that the server already has.
+pub fn log_in_to_team(id: Str, engineer_name: Str, rig_key: Str) -> Team {
+  Team { id, engineer: sign_in("/login", engineer_name), rig: bearer_of(rig_key) }
 }
 
 // A trace whose one-hot groups each have its first three signals.
@@ -103,6 +135,11 @@ pub fn Team.upload(self, new: NewTrace, chunk: Str) -> Text {
 
 pub fn Team.trace(self, id: Str) -> Trace { @rig.get_json<Trace>("/traces/{id}") }
 
+// The first page of the team's traces.
+pub fn Team.traces(self) -> List<Trace> {
+  @engineer.get_json<TraceList>("/teams/{@id}/traces").traces
+}
+
 pub fn Team.expect_outcome(self, id: Str, expected: Trace) {
   for _ in 0..6_000 {
     now = @trace(id)
@@ -114,24 +151,36 @@ pub fn Team.expect_outcome(self, id: Str, expected: Trace) {
   panic("the check didn't end")
 }
 
-pub fn Team.expect_summary(self, id: Str, rows: [Text]) {
-  request = web.Request { max_body: 100 << 20 }
-  sheet = @engineer.request("/teams/{@id}/traces/{id}/groups.csv", request).body.utf8_lossy()
+pub fn Team.download(self, url: Url) -> Text {
+  @engineer.request(url, web.Request { max_body: 100 << 20 }).body.utf8_lossy()
+}
+
+// `rows` are those after the header.
+pub fn Team.expect_rows(self, url: Url, rows: [Text]) {
+  sheet = @download(url)
   if sheet.lines()[1..].map(row => Text(row)) != rows {
-    panic("the summary begins {sheet.first_bytes(500)}")
+    panic("a spreadsheet begins {sheet.first_bytes(500)}")
   }
 }
 
-// Sends a request as a rig should, which is again after each 429.
-pub fn Team.expect_taken(self, path: Url, request: web.Request) {
+pub fn Team.expect_summary(self, id: Str, rows: [Text]) {
+  @expect_rows("/teams/{@id}/traces/{id}/groups.csv", rows)
+}
+
+// Sends a request as a rig should, which is again while it gets 429 `busy`.
+pub fn Team.expect_taken(self, path: Url, request: web.Request, status: Int) {
   loop {
-    status = @rig.send(path, request).status()
-    if status is some(200 | 201) { return }
-    if status != some(429) { panic("a {request.method} got {status else 0}") }
+    result = @rig.send(path, request)
+    if result.status() == some(status) { return }
+    is_busy = result is :response(reply)
+      and reply.status == 429
+      and json.decode<Refusal>(reply.body).error == "busy"
+    if not is_busy { panic("a {request.method} got {result.status() else 0}") }
     _ = tasks.sleep(100ms)
   }
 }
 
-pub fn done(cycles: Int, violations: Int) -> Trace {
-  Trace { status: "done", cycles, violations, problem: none }
+// `layout` is a NewTrace's JSON.
+pub fn Team.open_when_free(self, layout: Str) {
+  @expect_taken("/traces", web.Request { method: "POST", body: :json(layout) }, 201)
 }

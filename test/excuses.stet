@@ -1,20 +1,14 @@
 // Runs the largest excuses and summaries through the built server.
 import exec
 import json
-import web
-import ./client { Condition, Group, NewTrace, Team, Trace, done, new_trace, set_up_team, start }
+import ./client { Condition, Group, NewTrace, Team, done, failed, new_trace, set_up_team, start }
 
 // A million resets are no violations if they're excused, and one too many if they aren't.
 fn check_most_resets(team: Team) {
   state = Group { name: "state", rule: "one_hot", signals: ["a", "b", "c"] }
   var new = NewTrace { name: "t", signals: ["rst_n", "a", "b", "c"], groups: [state] }
   chunk = "0000\n1100\n".repeat(1_000_001)
-  team.expect_outcome(team.upload(new, chunk), Trace {
-    status: "failed",
-    cycles: 2_000_001,
-    violations: 1_000_001,
-    problem: "too_many_violations",
-  })
+  team.expect_outcome(team.upload(new, chunk), failed("too_many_violations", 2_000_001, 1_000_001))
 
   new.groups[0].unless = [Condition { signal: "rst_n", level: "low", settle: 0 }]
   excused = team.upload(new, chunk)
@@ -43,8 +37,7 @@ fn check_largest_summary(team: Team) {
     new.groups.map(group => "{group.name},one_hot,clean,0,,0,1000,2000,{unless}"),
   )
 
-  request = web.Request { max_body: 100 << 20 }
-  page = team.engineer.request("/teams/{team.id}/traces/{id}/groups?limit=1000", request).body
+  page = team.download("/teams/{team.id}/traces/{id}/groups?limit=1000")
   if json.parse(page).at("groups").items().count() != 1_000 { panic("the summary isn't whole") }
 }
 

@@ -1,26 +1,8 @@
 // Has 40 teams open large layouts at once, on a server with 1 GiB of memory.
 import exec
-import json { Json }
+import json
 import tasks
-import web
-import ./client {
-  Made, NewTrace, Team, densest_trace, done, mutex_trace, new_trace, set_up_team, start,
-}
-
-data Refusal is Json { error: Text }
-data TraceList is Json { traces: List<Made> }
-
-fn open_when_free(team: Team, layout: Str) {
-  loop {
-    result = team.rig.send("/traces", web.Request { method: "POST", body: :json(layout) })
-    if result.status() == some(201) { return }
-    is_busy = result is :response(reply)
-      and reply.status == 429
-      and json.decode<Refusal>(reply.body).error == "busy"
-    if not is_busy { panic("opening a trace got {result.status() else 0}") }
-    _ = tasks.sleep(1s)
-  }
-}
+import ./client { Team, densest_trace, done, mutex_trace, new_trace, set_up_team, start }
 
 fn check_small_trace(team: Team) {
   _ = tasks.sleep(200ms)
@@ -37,12 +19,12 @@ fn main() {
   for round, new in [mutex_trace(List.filled_by(500, at => "s{at}")), densest_trace()] {
     layout = json.encode(new)
     _ = tasks.all(
-      () => tasks.each_index(teams.size, at => open_when_free(teams[at], layout)),
+      () => tasks.each_index(teams.size, at => teams[at].open_when_free(layout)),
       () => check_small_trace(small),
     )
 
     for team in teams {
-      count = team.engineer.get_json<TraceList>("/teams/{team.id}/traces").traces.size
+      count = team.traces().size
       if count != round + 1 { panic("a team has {count} traces") }
     }
   }

@@ -2,7 +2,6 @@
 // simulated one doesn't reach.
 import exec
 import json { Json }
-import web
 import ./client { Group, NewTrace, Team, done, set_up_team, start }
 
 data Violation is Json { first_cycle: Int }
@@ -21,7 +20,7 @@ fn first_cycles_in_pages(team: Team, list: Url) -> List<Int> {
 }
 
 fn first_cycles_in_sheet(team: Team, sheet: Url) -> List<Int> {
-  text = team.engineer.request(sheet, web.Request { max_body: 100 << 20 }).body.utf8_lossy()
+  text = team.download(sheet)
   text.lines()[1..].map(row => row.split(',').get(2)?.to_int() else panic("a row is {row}"))
 }
 
