@@ -11,7 +11,12 @@ import ./layout { Layout }
 import ./tally { Tally }
 
 // Any other trace has a tally for each group, and has at least one group.
-pub fn is_from_before_summaries(tallies: [Tally]) -> Bool { tallies.is_empty() }
+pub fn is_from_before_summaries(tallies: [Tally]) -> Bool {
+  // The code and its claims both call this, so only this claim would notice a mistake in it.
+  claim result == (tallies.size == 0)
+
+  tallies.is_empty()
+}
 
 // Whether a trace that has these rows may have saved these tallies.
 pub spec fn are_right_or_missing(tallies: [Tally], layout: Layout, rows: [List<u8>]) -> Bool {

@@ -56,8 +56,9 @@ spec fn Traces.has_pieces_of(self, key: TraceKey, text: [u8]) -> Bool {
   }
 }
 
+// This spells the key out, so that it doesn't share a mistake with `violation_key`.
 spec fn Traces.run_at(self, key: TraceKey, first: Int, group: Int) -> Run? {
-  @violations.row(violation_key(key, first, group))
+  @violations.row((key.0, key.1, first, group))
 }
 
 // Whether the trace's saved violations are exactly its groups' runs, each under its own key.
@@ -106,6 +107,7 @@ pub proof fn shown_counts_are_right(
   prove every group in sent.layout.groups {
     if group.unless.size == 0 { tally.count_excused(group, sent.whole().rows) == 0 }
   } by {
+    // The prover can do without this, but it's the reason.
     tally.no_conditions_excuse_nothing(group, sent.whole().rows)
   }
 }
